@@ -1,0 +1,55 @@
+import ./helpers { pair, tap }
+import ./stance { cut }
+import ./taps { all_taps }
+
+fn even(ground: Int, lean: Int = 4) -> Figure {
+  Figure { stance: cut(4, 4, 4), ground: ground * mm, lean: lean * degree }
+}
+
+test "a jolt shoves away from the tap, and fades with distance" {
+  expect even(5).jolt(tap("B2")) == Jolt { lift: 1000, shove: 1000 }
+  expect even(-10).jolt(tap("E3")) == Jolt { lift: 1000, shove: -1000 }
+  expect even(-40).jolt(tap("B3")) == Jolt { lift: 3000, shove: 0 }
+}
+
+test "every tap is felt all over the ring" {
+  expect even(each(-72, 0, 72)).jolt(each(all_taps)).lift > 0
+}
+
+test "two jolts add up, or cancel" {
+  expect even(5).shaken(pair("B1", "B1")) == Figure { ..even(5), ground: 6660, lean: 5900 }
+  expect even(0).shaken(pair("B3", "D3")).lean == 4 * degree
+}
+
+test "height hops and tilts further, and wide feet drag" {
+  taps = pair("B2", "A1")
+  plain = Figure(cut(3, 3, 3)).shaken(taps)
+  tall = Figure(cut(6, 3, 3)).shaken(taps)
+  expect tall.ground > plain.ground and tall.lean > plain.lean
+  expect Figure(cut(3, 6, 3)).shaken(taps).ground < plain.ground
+}
+
+test "longer arms win a shoving match, and so does height" {
+  plain = Figure { stance: cut(3, 3, 3), ground: -12 * mm, lean: 0 }
+  strong = Figure { ..plain, stance: each(cut(3, 3, 6), cut(6, 3, 3)) }
+  expect plain.pushed_by(strong).ground < strong.pushed_by(plain).ground < -12 * mm
+}
+
+test "nobody is pushed from out of reach" { expect even(-30).pushed_by(even(-30)) == even(-30) }
+
+test "he falls only once he's past a limit" {
+  distant = even(-60)
+  expect even(-30, 19).fall(distant) is none
+  expect even(-30, 20).fall(distant) == :on_face
+  expect even(-30, -19).fall(distant) is none
+  expect even(-30, -20).fall(distant) == :on_back
+  expect even(-65).fall(distant) is none
+  expect even(-66).fall(distant) == :out_of_ring
+}
+
+test "an opponent holds up a forward lean, up to a point, and never a backward one" {
+  close = even(0)
+  expect even(-15, 36).fall(close) is none
+  expect even(-15, 37).fall(close) == :on_face
+  expect even(-15, -20).touches(close) and even(-15, -20).fall(close) == :on_back
+}

@@ -1,0 +1,62 @@
+// The two sides of the box, and the taps that a player can make on it.
+import ./units { mm }
+
+pub type Side = west | east
+
+pub fn Side.other(self) -> Side {
+  match self {
+    :west => :east
+    :east => :west
+  }
+}
+
+// A spot's position is measured eastward from the center of the box.
+pub table Spot | position: Int {
+  a            | -80 * mm
+  b            | -40 * mm
+  c            | 0
+  d            | 40 * mm
+  e            | 80 * mm
+}
+
+pub fn Spot.mirrored(self) -> Spot {
+  claim result.position == -@position
+
+  match self {
+    :a => :e
+    :b => :d
+    :c => :c
+    :d => :b
+    :e => :a
+  }
+}
+
+pub table Strength | force: Int {
+  soft             | 1
+  firm             | 2
+  hard             | 3
+}
+
+pub data Tap { spot: Spot, strength: Strength }
+
+pub const all_taps: List<Tap> =
+  Spot.all.flat_map(spot => Strength.all.map(strength => Tap { spot, strength }))
+
+pub fn Tap.mirrored(self) -> Tap { Tap { ..self, spot: @spot.mirrored() } }
+
+// What a player types for this tap, such as B3.
+pub fn Tap.label(self) -> Text { "{@spot.name.upper_ascii()}{@strength.force}" }
+
+// The taps that the two players make in one exchange.
+pub data Taps { west: Tap, east: Tap }
+
+pub fn Taps.of(side: Side, own: Tap, reply: Tap) -> Taps {
+  match side {
+    :west => Taps { west: own, east: reply }
+    :east => Taps { west: reply, east: own }
+  }
+}
+
+pub fn Taps.mirrored(self) -> Taps { Taps { west: @east.mirrored(), east: @west.mirrored() } }
+
+expect all_taps.map(tap => tap.label()).join(" ") == "A1 A2 A3 B1 B2 B3 C1 C2 C3 D1 D2 D3 E1 E2 E3"
