@@ -1,7 +1,11 @@
 // The two sides of the box, and the taps that a player can make on it.
 import ./units { mm }
 
-pub type Side = west | east
+// A wrestler faces east (1) or west (-1).
+pub table Side | facing: Int {
+  west         | 1
+  east         | -1
+}
 
 pub fn Side.other(self) -> Side {
   match self {
