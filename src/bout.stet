@@ -1,0 +1,72 @@
+// A bout: exchanges of taps until somebody is down, or the judges decide.
+import ./ring { Ring, shaking_mirrors }
+import ./stance { Stance }
+import ./taps { Side, Taps }
+
+pub const max_exchanges = 15
+
+type Exchanges = Int where 0 <= it <= max_exchanges
+
+pub type Bout { pub readonly ring: Ring, pub readonly exchanges: Exchanges }
+
+pub type Verdict = won_by(Side) | drawn
+
+pub fn Bout.new(west: Stance, east: Stance) -> Bout {
+  Bout { ring: Ring(west, east), exchanges: 0 }
+}
+
+pub fn Bout.is_down(self, side: Side) -> Bool { @ring.fall(side) is not none }
+
+// Returns none while the bout goes on.
+pub fn Bout.verdict(self) -> Verdict? {
+  // A wrestler who is down never wins, and one who is left standing alone always does.
+  claim if result is some(:won_by(side)) { not @is_down(side) }
+  claim every side: Side {
+    if @is_down(side.other()) and not @is_down(side) { result == :won_by(side) }
+  }
+
+  claim (result is none) == (@exchanges < 15 and not @is_down(:west) and not @is_down(:east))
+
+  match (@is_down(:west), @is_down(:east)) {
+    (true, true) => :drawn
+    (true, false) => :won_by(:east)
+    (false, true) => :won_by(:west)
+    (false, false) => if @exchanges == max_exchanges { @judges_decision() } else { none }
+  }
+}
+
+// The judges favor whoever has advanced further.
+fn Bout.judges_decision(self) -> Verdict {
+  lead = @ring.west.ground - @ring.east.ground
+  if lead > 0 { :won_by(:west) } else if lead < 0 { :won_by(:east) } else { :drawn }
+}
+
+pub fn Bout.is_over(self) -> Bool { @verdict() is not none }
+
+pub fn Bout.after(self, taps: Taps) -> Bout {
+  require not @is_over()
+  claim result.exchanges == @exchanges + 1
+
+  Bout { ring: @ring.after(taps), exchanges: @exchanges + 1 }
+}
+
+pub fn Bout.mirrored(self) -> Bout { Bout { ..self, ring: @ring.mirrored() } }
+
+// Swapping the two sides mirrors the start, each exchange and the verdict.
+pub proof fn start_mirrors(west: Stance, east: Stance) {
+  claim Bout(east, west) == Bout(west, east).mirrored()
+}
+
+pub proof fn exchange_mirrors(bout: Bout, taps: Taps) {
+  require not bout.is_over()
+  claim bout.mirrored().after(taps.mirrored()) == bout.after(taps).mirrored()
+
+  shaking_mirrors(bout.ring, taps)
+}
+
+pub proof fn verdict_mirrors(bout: Bout) {
+  claim match bout.verdict() {
+    some(:won_by(side)) => bout.mirrored().verdict() == :won_by(side.other())
+    else => bout.mirrored().verdict() == bout.verdict()
+  }
+}

@@ -1,0 +1,34 @@
+import ./helpers { pair }
+import ./stance { cut }
+
+fn repeated(west: Stance, east: Stance, taps: Taps) -> Bout {
+  var bout = Bout(west, east)
+  while not bout.is_over() { bout = bout.after(taps) }
+  bout
+}
+
+test "a bout never starts already over" (west: Stance, east: Stance) {
+  expect not Bout(west, east).is_over()
+}
+
+test "twins who mirror each other's taps draw" (stance: Stance, taps: Taps) {
+  expect repeated(stance, stance, Taps { ..taps, east: taps.west.mirrored() }).verdict() == :drawn
+}
+
+test "the judges give a stalled bout to whoever has advanced further" {
+  bout = repeated(cut(4, 4, 4), cut(4, 4, 4), pair("A2", "E1"))
+  expect bout.exchanges == 15 and not bout.is_down(:east)
+  expect bout.ring.position(:west).abs() < bout.ring.position(:east)
+  expect bout.verdict() == :won_by(:west)
+}
+
+test "a fall ends the bout at once" {
+  bout = repeated(cut(4, 4, 4), cut(10, 1, 1), pair("C3", "C3"))
+  expect bout.exchanges == 1 and bout.ring.fall(:east) == :on_back
+  expect bout.verdict() == :won_by(:west)
+}
+
+test "two falls on the same bounce are a draw" {
+  bout = repeated(cut(4, 4, 4), cut(4, 4, 4), pair("C3", "C3"))
+  expect bout.is_down(:west) and bout.is_down(:east) and bout.verdict() == :drawn
+}
