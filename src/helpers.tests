@@ -1,3 +1,5 @@
+import ./bout { Bout }
+import ./stance { Stance }
 import ./taps { Tap, Taps, all_taps }
 
 pub fn tap(label: Str) -> Tap {
@@ -5,3 +7,14 @@ pub fn tap(label: Str) -> Tap {
 }
 
 pub fn pair(west: Str, east: Str) -> Taps { Taps { west: tap(west), east: tap(east) } }
+
+// Plays the script, leaving out any exchange that would end the bout.
+pub fn played(west: Stance, east: Stance, script: [Taps]) -> Bout {
+  var bout = Bout(west, east)
+  for taps in script {
+    next = bout.after(taps)
+    if not next.is_over() { bout = next }
+  }
+
+  bout
+}

@@ -1,0 +1,96 @@
+// The computer's player. It works from the bout alone, and is never given the other player's tap.
+import ./bout { Bout }
+import ./figure { Figure }
+import ./strategy { ticket_count }
+import ./taps { Side, Tap, Taps, all_taps }
+
+const win = 1_000_000
+
+// Being at the point of tipping over is as bad as losing 90 mm of ground.
+fn standing(figure: Figure) -> Int {
+  2 * figure.ground - 180_000 * figure.lean.abs() / figure.stance.tipping_angle()
+}
+
+// How good a bout looks to one side.
+pub fn worth(bout: Bout, side: Side) -> Int {
+  // Nothing else is as good as a win, or as bad as a loss.
+  claim -win <= result <= win
+  claim (result == win) == (bout.verdict() == :won_by(side))
+  claim (result == -win) == (bout.verdict() == :won_by(side.other()))
+
+  match bout.verdict() {
+    some(:won_by(winner)) => if winner == side { win } else { -win }
+    some(:drawn) => 0
+    none => standing(bout.ring.figure(side)) - standing(bout.ring.figure(side.other()))
+  }
+}
+
+fn payoff(bout: Bout, side: Side, own: Tap, reply: Tap) -> Int {
+  worth(bout.after(Taps.of(side, own, reply)), side)
+}
+
+// Every tap, starting from this side's own end, so that ties are broken alike on both sides.
+fn choices(side: Side) -> List<Tap> {
+  claim every tap: Tap { result.has(tap) }
+
+  all_taps.map(tap => if side == :west { tap } else { tap.mirrored() })
+}
+
+spec fn is_table_of(rows: [List<Int>], bout: Bout, side: Side, taps: [Tap]) -> Bool {
+  rows.size == taps.size and every own in 0..taps.size {
+    rows[own].size == taps.size and every reply in 0..taps.size {
+      rows[own][reply] == payoff(bout, side, taps[own], taps[reply])
+    }
+  }
+}
+
+fn payoff_table(bout: Bout, side: Side, taps: [Tap]) -> List<List<Int>> {
+  claim is_table_of(result, bout, side, taps)
+
+  taps.map(own => taps.map(reply => payoff(bout, side, own, reply)))
+}
+
+// Whether `tap` is never better than `other`, and is worse against some reply.
+spec fn is_outclassed(bout: Bout, side: Side, tap: Tap, other: Tap) -> Bool {
+  (every reply: Tap {
+    payoff(bout, side, tap, reply) <= payoff(bout, side, other, reply)
+  })
+    and (any reply: Tap {
+      payoff(bout, side, tap, reply) < payoff(bout, side, other, reply)
+    })
+}
+
+// Returns the hat that the computer draws its tap from.
+pub fn plan(bout: Bout, side: Side) -> List<Tap> uses nothing {
+  require not bout.is_over()
+  claim result.size == ticket_count
+  claim every tap in result {
+    every other: Tap { not is_outclassed(bout, side, tap, other) }
+  }
+
+  taps = choices(side)
+  rows = payoff_table(bout, side, taps)
+  tickets = strategy.mix(rows)
+  prove every row in tickets {
+    every other: Tap { not is_outclassed(bout, side, taps[row], other) }
+  } by {
+    row_stands_for_tap(rows, bout, side, taps, row, other)
+  }
+
+  tickets.map(row => taps[row])
+}
+
+proof fn row_stands_for_tap(
+  rows: [List<Int>],
+  bout: Bout,
+  side: Side,
+  taps: [Tap],
+  row: Int,
+  other: Tap,
+) {
+  require every tap: Tap { taps.has(tap) }
+  require is_table_of(rows, bout, side, taps), strategy.is_undominated(rows, row)
+  claim not is_outclassed(bout, side, taps[row], other)
+
+  if taps.find(other) is some(rival) { prove not strategy.dominates(rows[rival], rows[row]) }
+}

@@ -1,0 +1,38 @@
+import ./helpers { played }
+import ./stance { Stance, cut }
+
+test "no tap in the hat is beaten everywhere" (west: Stance, east: Stance, script: List<Taps>) {
+  bout = played(west, east, script)
+  for tap in Set.of(plan(bout, :east)) {
+    for other in all_taps {
+      gains = all_taps.map(reply => {
+        worth(bout.after(Taps { west: reply, east: other }), :east)
+          - worth(bout.after(Taps { west: reply, east: tap }), :east)
+      })
+
+      expect gains.any(gain => gain < 0) or gains.all(gain => gain == 0)
+    }
+  }
+}
+
+// What the hat earns on average against the reply that's worst for it.
+fn guarantee(bout: Bout, side: Side) -> Int {
+  hat = plan(bout, side)
+  totals = all_taps.map(reply => hat.sum(tap => payoff(bout, side, tap, reply)))
+  (totals.min() else panic("no replies")) / hat.size
+}
+
+// Two perfect mixes have guarantees that add up to 0. A single ticket can swing one by 2% of a win.
+test "knowing the odds gains next to nothing" (west: Stance, east: Stance, script: List<Taps>) {
+  bout = played(west, east, script)
+  expect guarantee(bout, :west) + guarantee(bout, :east) > -win * 6 / 100
+}
+
+test "the hat is mirrored on the other side" (west: Stance, east: Stance, script: List<Taps>) {
+  bout = played(west, east, script)
+  expect plan(bout.mirrored(), :west) == plan(bout, :east).map(tap => tap.mirrored())
+}
+
+test "the opening tap is a real mix" {
+  expect Set.of(plan(Bout(cut(4, 4, 4), cut(6, 3, 3)), :east)).size > 1
+}
