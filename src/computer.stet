@@ -1,14 +1,23 @@
 // The computer's player. It works from the bout alone, and is never given the other player's tap.
 import ./bout { Bout }
-import ./figure { Figure }
+import ./figure { ring_radius }
 import ./strategy { ticket_count }
 import ./taps { Side, Tap, Taps, all_taps }
 
 const win = 1_000_000
 
-// Being at the point of tipping over is as bad as losing 90 mm of ground.
-fn standing(figure: Figure) -> Int {
-  2 * figure.ground - 180_000 * figure.lean.abs() / figure.stance.tipping_angle()
+// Ground counts for more as the judges' decision nears, or the computer would let itself be nudged
+// back to keep its poise. Each degree of lean costs more than the one before.
+fn standing(bout: Bout, side: Side) -> Int {
+  claim if not bout.is_over() { -win / 2 < result < win / 2 }
+
+  figure = bout.ring.figure(side)
+  percent_tipped = 100 * figure.lean.abs() / figure.stance.tipping_angle()
+  prove if not bout.is_over() {
+    0 <= percent_tipped <= 220 and figure.ground.abs() <= ring_radius
+  }
+
+  figure.ground * (6 + bout.exchanges) / 6 - percent_tipped * (170 + 2 * percent_tipped)
 }
 
 // How good a bout looks to one side.
@@ -21,7 +30,7 @@ pub fn worth(bout: Bout, side: Side) -> Int {
   match bout.verdict() {
     some(:won_by(winner)) => if winner == side { win } else { -win }
     some(:drawn) => 0
-    none => standing(bout.ring.figure(side)) - standing(bout.ring.figure(side.other()))
+    none => standing(bout, side) - standing(bout, side.other())
   }
 }
 

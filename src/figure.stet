@@ -71,17 +71,25 @@ fn Figure.jolt(self, tap: Tap) -> Jolt {
   Jolt { lift, shove: lift * slant / underfoot_distance }
 }
 
-// Scales an amount that suits a part of four squares to a part of `squares`. The greater the
-// damping, the less the size of the part matters.
-fn scaled(amount: Int, squares: Int, damping: Int) -> Int {
+// These two scale an amount that suits a part of four squares to a part of `squares`. The greater
+// the damping, the less the size of the part matters.
+fn rising_with(amount: Int, squares: Int, damping: Int) -> Int {
   amount * (damping + squares) / (damping + 4)
+}
+
+fn falling_with(amount: Int, squares: Int, damping: Int) -> Int {
+  amount * (damping + 4) / (damping + squares)
 }
 
 fn percent(amount: Int, rate: Int) -> Int { amount * rate / 100 }
 
-// Wide feet drag, whichever way he slides. Feet of four squares go the full distance.
+// Wide feet drag, whichever way he slides.
 fn Figure.moved(self, slide: Int, tilt: Int) -> Figure {
-  Figure { ..self, ground: @ground + slide * 12 / (8 + @stance.feet), lean: @lean + tilt }
+  Figure {
+    ..self,
+    ground: @ground + falling_with(slide, @stance.feet, damping: 12),
+    lean: @lean + tilt,
+  }
 }
 
 // One bounce of the box. Shoves slide and tilt him, lifts hop him forward, and the paper springs
@@ -90,21 +98,23 @@ pub fn Figure.shaken(self, taps: Taps) -> Figure {
   near = @jolt(taps.west)
   far = @jolt(taps.east)
   shove = near.shove + far.shove
-  hop = scaled(percent(near.lift + far.lift, 33), @stance.height, damping: 2)
-  tilt = scaled(percent(shove, 190), @stance.height, damping: 20)
+  hop = rising_with(percent(near.lift + far.lift, 17), @stance.height, damping: 2)
+  tilt = rising_with(percent(shove, 170), @stance.height, damping: 28)
   spring = percent(@lean - @stance.resting_lean(), 14)
-  @moved(slide: percent(shove, 133) + hop, tilt: tilt - spring)
+  @moved(slide: percent(shove, 83) + hop, tilt: tilt - spring)
 }
 
-// Bent arms push like springs, and a tall wrestler puts more weight behind them.
+// Bent arms push like springs. Long ones are floppier, and a tall wrestler puts more weight behind
+// them.
 fn Figure.push_on(self, opponent: Figure) -> Int {
-  scaled(@arm_bend(opponent), @stance.height, damping: 5)
+  spring = falling_with(@arm_bend(opponent), @stance.arms, damping: 4)
+  rising_with(spring, @stance.height, damping: 10)
 }
 
 // He's slid and tilted back by the opponent's push, and by the recoil of his own.
 pub fn Figure.pushed_by(self, opponent: Figure) -> Figure {
-  push = opponent.push_on(self) + percent(@push_on(opponent), 20)
-  @moved(slide: -percent(push, 33), tilt: -percent(push, 6))
+  push = opponent.push_on(self) + percent(@push_on(opponent), 10)
+  @moved(slide: -percent(push, 23), tilt: -percent(push, 7))
 }
 
 // If their toes overlap, he gives up his half of the overlap.

@@ -17,8 +17,9 @@ test "every tap is felt all over the ring" {
 }
 
 test "two jolts add up, or cancel" {
-  expect even(5).shaken(pair("B1", "B1")) == Figure { ..even(5), ground: 6660, lean: 5900 }
-  expect even(0).shaken(pair("B3", "D3")).lean == 4 * degree
+  expect even(5).shaken(pair("B1", "B1")) == Figure { ..even(5), ground: 6000, lean: 5868 }
+  resting = Figure { ..even(0), lean: 5200 }
+  expect resting.shaken(pair("B3", "D3")).lean == resting.lean
 }
 
 test "height hops and tilts further, and wide feet drag" {
@@ -39,17 +40,17 @@ test "nobody is pushed from out of reach" { expect even(-30).pushed_by(even(-30)
 
 test "he falls only once he's past a limit" {
   distant = even(-60)
-  expect even(-30, 19).fall(distant) is none
-  expect even(-30, 20).fall(distant) == :on_face
-  expect even(-30, -19).fall(distant) is none
-  expect even(-30, -20).fall(distant) == :on_back
+  expect even(-30, 18).fall(distant) is none
+  expect even(-30, 19).fall(distant) == :on_face
+  expect even(-30, -18).fall(distant) is none
+  expect even(-30, -19).fall(distant) == :on_back
   expect even(-65).fall(distant) is none
   expect even(-66).fall(distant) == :out_of_ring
 }
 
 test "an opponent holds up a forward lean, up to a point, and never a backward one" {
   close = even(0)
-  expect even(-15, 36).fall(close) is none
-  expect even(-15, 37).fall(close) == :on_face
+  expect even(-15, 35).fall(close) is none
+  expect even(-15, 36).fall(close) == :on_face
   expect even(-15, -20).touches(close) and even(-15, -20).fall(close) == :on_back
 }

@@ -16,9 +16,9 @@ test "a wrestler who is thrown forward can end up leaning on his opponent" {
   expect ring.west.needs_support() and not ring.has_fall()
 }
 
-test "a second such jolt is too much, and nothing moves after the fall" (taps: Taps) {
-  fallen = even_ring().after(pair("A3", "B3")).after(pair("A3", "B3"))
-  expect fallen.has_fall()
+test "the same jolts fell narrow feet, and nothing moves after the fall" (taps: Taps) {
+  fallen = Ring(cut(4, 1, 1), cut(4, 4, 1)).after(pair("A3", "B3"))
+  expect fallen.fall(:west) == :on_face
   expect fallen.after(taps) == fallen
 }
 

@@ -32,10 +32,10 @@ pub fn Stance.shoulder_height(self) -> Int { (30 + 5 * @height) * mm }
 // The distance from the middle of the feet to the toe, and to the heel.
 pub fn Stance.half_base(self) -> Int { (3 + @feet) * mm }
 
-pub fn Stance.reach(self) -> Int { 20 * mm + @arms * 9 * mm / 2 }
+pub fn Stance.reach(self) -> Int { (20 + 5 * @arms) * mm }
 
 // How far the wrestler can lean either way with nobody to hold him up.
-pub fn Stance.tipping_angle(self) -> Int { (15 + @feet) * degree }
+pub fn Stance.tipping_angle(self) -> Int { (14 + @feet) * degree }
 
 // The weight of the arms pulls him forward by this much.
-pub fn Stance.resting_lean(self) -> Int { @arms * degree }
+pub fn Stance.resting_lean(self) -> Int { @arms * 13 * degree / 10 }

@@ -15,8 +15,8 @@ test "a missing or negative part can't pay for another" {
 
 test "an even cut's body" {
   even = cut(4, 4, 4)
-  expect (even.shoulder_height(), even.half_base(), even.reach()) == (50 * mm, 7 * mm, 38 * mm)
-  expect (even.resting_lean(), even.tipping_angle()) == (4 * degree, 19 * degree)
+  expect (even.shoulder_height(), even.half_base(), even.reach()) == (50 * mm, 7 * mm, 40 * mm)
+  expect (even.resting_lean(), even.tipping_angle()) == (5200, 18 * degree)
 }
 
 test "every wrestler can stand by himself" (stance: Stance) {
