@@ -34,7 +34,16 @@ pub fn worth(bout: Bout, side: Side) -> Int {
   }
 }
 
+spec fn leads_to_win(bout: Bout, side: Side, own: Tap, reply: Tap, winner: Side) -> Bool {
+  opaque
+  bout.after(Taps.of(side, own, reply)).verdict() == :won_by(winner)
+}
+
 fn payoff(bout: Bout, side: Side, own: Tap, reply: Tap) -> Int {
+  claim -win <= result <= win
+  claim (result == win) == leads_to_win(bout, side, own, reply, winner: side)
+  claim (result == -win) == leads_to_win(bout, side, own, reply, winner: side.other())
+
   worth(bout.after(Taps.of(side, own, reply)), side)
 }
 
@@ -102,4 +111,28 @@ proof fn row_stands_for_tap(
   claim not is_outclassed(bout, side, taps[row], other)
 
   if taps.find(other) is some(rival) { prove not strategy.dominates(rows[rival], rows[row]) }
+}
+
+spec fn is_sure_win(bout: Bout, side: Side, tap: Tap, winner: Side) -> Bool {
+  every reply: Tap { leads_to_win(bout, side, tap, reply, winner) }
+}
+
+// However ground and balance are scored, the computer never throws a bout away. If it has a tap
+// that's sure to win, it picks one. It picks a tap that's sure to lose only if they all are.
+pub proof fn never_throws_a_bout(bout: Bout, side: Side, picked: Tap, other: Tap) {
+  require not bout.is_over(), plan(bout, side).has(picked)
+  claim if is_sure_win(bout, side, other, side) { is_sure_win(bout, side, picked, side) }
+  claim if is_sure_win(bout, side, picked, side.other()) {
+    is_sure_win(bout, side, other, side.other())
+  }
+
+  prove not is_outclassed(bout, side, picked, other)
+  prove every tap: Tap {
+    every reply: Tap {
+      -win <= payoff(bout, side, tap, reply) <= win
+        and (payoff(bout, side, tap, reply) == win) == leads_to_win(bout, side, tap, reply, side)
+        and (payoff(bout, side, tap, reply) == -win)
+          == leads_to_win(bout, side, tap, reply, side.other())
+    }
+  }
 }
