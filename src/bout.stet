@@ -45,6 +45,7 @@ pub fn Bout.is_over(self) -> Bool { @verdict() is not none }
 
 pub fn Bout.after(self, taps: Taps) -> Bout {
   require not @is_over()
+  claim never panics
   claim result.exchanges == @exchanges + 1
 
   Bout { ring: @ring.after(taps), exchanges: @exchanges + 1 }

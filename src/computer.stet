@@ -40,6 +40,8 @@ spec fn leads_to_win(bout: Bout, side: Side, own: Tap, reply: Tap, winner: Side)
 }
 
 fn payoff(bout: Bout, side: Side, own: Tap, reply: Tap) -> Int {
+  require not bout.is_over()
+  claim never panics
   claim -win <= result <= win
   claim (result == win) == leads_to_win(bout, side, own, reply, winner: side)
   claim (result == -win) == leads_to_win(bout, side, own, reply, winner: side.other())
@@ -106,7 +108,7 @@ proof fn row_stands_for_tap(
   row: Int,
   other: Tap,
 ) {
-  require every tap: Tap { taps.has(tap) }
+  require not bout.is_over(), every tap: Tap { taps.has(tap) }
   require is_table_of(rows, bout, side, taps), strategy.is_undominated(rows, row)
   claim not is_outclassed(bout, side, taps[row], other)
 

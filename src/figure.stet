@@ -31,6 +31,12 @@ pub fn Figure.new(stance: Stance) -> Figure {
   Figure { stance, ground: starting_ground, lean: stance.resting_lean() }
 }
 
+// Whether his ground and lean are no larger than `limit`, which keeps the arithmetic from
+// overflowing.
+pub spec fn Figure.is_within(self, limit: Int) -> Bool {
+  -limit <= @ground <= limit and -limit <= @lean <= limit
+}
+
 pub fn Figure.toe(self) -> Int { @ground + @stance.half_base() }
 
 // The distance from his heel to the edge of the ring.
@@ -65,6 +71,10 @@ pub fn Figure.fall(self, opponent: Figure) -> Fall? {
 type Jolt { lift: Int, shove: Int }
 
 fn Figure.jolt(self, tap: Tap) -> Jolt {
+  proved require @is_within(100_000)
+  claim never panics
+  claim 0 <= result.lift <= 3000 and -3000 <= result.shove <= 3000
+
   ahead = @ground - tap.spot.position
   lift = 1000 * tap.strength.force * half_force_distance / (half_force_distance + ahead.abs())
   slant = ahead.clamp(-underfoot_distance, underfoot_distance)
@@ -95,6 +105,10 @@ fn Figure.moved(self, slide: Int, tilt: Int) -> Figure {
 // One bounce of the box. Shoves slide and tilt him, lifts hop him forward, and the paper springs
 // back toward its resting lean. A tall wrestler hops further, and tilts further too.
 pub fn Figure.shaken(self, taps: Taps) -> Figure {
+  proved require @is_within(100_000)
+  claim never panics
+  claim result.is_within(200_000)
+
   near = @jolt(taps.west)
   far = @jolt(taps.east)
   shove = near.shove + far.shove
@@ -113,6 +127,10 @@ fn Figure.push_on(self, opponent: Figure) -> Int {
 
 // He's slid and tilted back by the opponent's push, and by the recoil of his own.
 pub fn Figure.pushed_by(self, opponent: Figure) -> Figure {
+  proved require @is_within(200_000) and opponent.is_within(200_000)
+  claim never panics
+  claim result.is_within(2_000_000)
+
   push = opponent.push_on(self) + percent(@push_on(opponent), 10)
   @moved(slide: -percent(push, 23), tilt: -percent(push, 7))
 }

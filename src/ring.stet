@@ -9,6 +9,7 @@ const bounces = 8
 pub type Ring { pub readonly west: Figure, pub readonly east: Figure }
   // The wrestlers never slide through each other.
   claim @west.toe() <= -@east.toe()
+  claim @west.is_within(5_000_000) and @east.is_within(5_000_000)
 
 pub fn Ring.new(west: Stance, east: Stance) -> Ring {
   Ring { west: Figure(west), east: Figure(east) }
@@ -40,6 +41,9 @@ pub fn Ring.mirrored(self) -> Ring {
 
 // Each stage reads both figures as the last stage left them, so neither side moves first.
 fn Ring.bounced(self, taps: Taps) -> Ring {
+  proved require not @has_fall()
+  claim never panics
+
   shaken_west = @west.shaken(taps)
   shaken_east = @east.shaken(taps.mirrored())
   west = shaken_west.pushed_by(shaken_east)
@@ -47,15 +51,29 @@ fn Ring.bounced(self, taps: Taps) -> Ring {
   Ring { west: west.clear_of(east), east: east.clear_of(west) }
 }
 
-// The first fall stops the action, so it doesn't matter if the other would have fallen after it.
-fn Ring.settled(self, taps: Taps, bounces_left: Size) -> Ring {
+spec fn Ring.settled(self, taps: Taps, bounces_left: Size) -> Ring {
   if bounces_left == 0 or @has_fall() { return self }
   @bounced(taps).settled(taps, bounces_left - 1)
 }
 
-pub fn Ring.after(self, taps: Taps) -> Ring { @settled(taps, bounces) }
+// The first fall stops the action, so it doesn't matter if the other would have fallen after it.
+pub fn Ring.after(self, taps: Taps) -> Ring {
+  claim never panics
+  claim result == @settled(taps, bounces)
+
+  var ring = self
+  for done in 0..bounces {
+    invariant ring.settled(taps, bounces - done) == @settled(taps, bounces)
+
+    if ring.has_fall() { break }
+    ring = ring.bounced(taps)
+  }
+
+  ring
+}
 
 proof fn bounce_mirrors(ring: Ring, taps: Taps) {
+  require not ring.has_fall()
   claim ring.mirrored().bounced(taps.mirrored()) == ring.bounced(taps).mirrored()
 
   prove taps.mirrored().mirrored() == taps
