@@ -1,5 +1,5 @@
 // The computer's player. It works from the bout alone, and is never given the other player's tap.
-import ./bout { Bout }
+import ./bout { Bout, exchange_mirrors, verdict_mirrors }
 import ./figure { ring_radius }
 import ./strategy { ticket_count }
 import ./taps { Side, Tap, Taps, all_taps }
@@ -65,6 +65,8 @@ spec fn is_table_of(rows: [List<Int>], bout: Bout, side: Side, taps: [Tap]) -> B
 }
 
 fn payoff_table(bout: Bout, side: Side, taps: [Tap]) -> List<List<Int>> {
+  require not bout.is_over()
+  claim never panics
   claim is_table_of(result, bout, side, taps)
 
   taps.map(own => taps.map(reply => payoff(bout, side, own, reply)))
@@ -83,6 +85,7 @@ spec fn is_outclassed(bout: Bout, side: Side, tap: Tap, other: Tap) -> Bool {
 // Returns the hat that the computer draws its tap from.
 pub fn plan(bout: Bout, side: Side) -> List<Tap> uses nothing {
   require not bout.is_over()
+  claim never panics
   claim result.size == ticket_count
   claim every tap in result {
     every other: Tap { not is_outclassed(bout, side, tap, other) }
@@ -137,4 +140,65 @@ pub proof fn never_throws_a_bout(bout: Bout, side: Side, picked: Tap, other: Tap
           == leads_to_win(bout, side, tap, reply, side.other())
     }
   }
+}
+
+proof fn worth_mirrors(bout: Bout, side: Side) {
+  claim worth(bout.mirrored(), side.other()) == worth(bout, side)
+
+  verdict_mirrors(bout)
+  prove standing(bout.mirrored(), side.other()) == standing(bout, side)
+  prove standing(bout.mirrored(), side) == standing(bout, side.other())
+}
+
+proof fn payoff_mirrors(bout: Bout, side: Side, own: Tap, reply: Tap) {
+  require not bout.is_over()
+  claim payoff(bout.mirrored(), side.other(), own.mirrored(), reply.mirrored())
+    == payoff(bout, side, own, reply)
+
+  taps = Taps.of(side, own, reply)
+  prove Taps.of(side.other(), own.mirrored(), reply.mirrored()) == taps.mirrored()
+  exchange_mirrors(bout, taps)
+  verdict_mirrors(bout)
+  prove not bout.mirrored().is_over()
+  worth_mirrors(bout.after(taps), side)
+  prove payoff(bout, side, own, reply) == worth(bout.after(taps), side)
+  prove payoff(bout.mirrored(), side.other(), own.mirrored(), reply.mirrored())
+    == worth(bout.mirrored().after(taps.mirrored()), side.other())
+  prove bout.mirrored().after(taps.mirrored()) == bout.after(taps).mirrored()
+}
+
+proof fn table_mirrors(bout: Bout, side: Side) {
+  require not bout.is_over()
+  claim payoff_table(bout.mirrored(), side.other(), choices(side.other()))
+    == payoff_table(bout, side, choices(side))
+
+  prove every own: Tap {
+    every reply: Tap {
+      payoff(bout.mirrored(), side.other(), own.mirrored(), reply.mirrored())
+        == payoff(bout, side, own, reply)
+    }
+  } by {
+    payoff_mirrors(bout, side, own, reply)
+  }
+
+  prove choices(side.other()) == choices(side).map(tap => tap.mirrored())
+
+  rows = payoff_table(bout, side, choices(side))
+  swapped = payoff_table(bout.mirrored(), side.other(), choices(side.other()))
+  prove every own in 0..rows.size {
+    every reply in 0..rows.size { swapped[own][reply] == rows[own][reply] }
+  } by {
+    payoff_mirrors(bout, side, choices(side)[own], choices(side)[reply])
+  }
+
+  prove every own in 0..rows.size { swapped[own] == rows[own] }
+}
+
+// On the other side of the box, the computer's hat is the mirror image, ticket for ticket.
+pub proof fn plan_mirrors(bout: Bout, side: Side, ticket: Int) {
+  require not bout.is_over(), 0 <= ticket < ticket_count
+  claim plan(bout.mirrored(), side.other())[ticket] == plan(bout, side)[ticket].mirrored()
+
+  table_mirrors(bout, side)
+  prove choices(side.other()) == choices(side).map(tap => tap.mirrored())
 }

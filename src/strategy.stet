@@ -6,6 +6,10 @@ pub const ticket_count = 100
 
 const rehearsals = 4000
 
+pub spec fn is_table(rows: [List<Int>]) -> Bool {
+  rows.size > 0 and every row in rows { row.size == rows[0].size }
+}
+
 // Whether `better` is at least as good as `worse` against every reply, and better against some.
 pub spec fn dominates(better: [Int], worse: [Int]) -> Bool {
   better.size == worse.size
@@ -33,19 +37,54 @@ fn is_better(row: [Int], other: [Int]) -> Bool {
   is_ahead
 }
 
-// There's always at least one, since nothing dominates the row with the largest sum.
-fn undominated(rows: [List<Int>]) -> List<Int> {
-  claim every row in result { is_undominated(rows, row) }
+proof fn dominating_adds_up(better: [Int], worse: [Int]) {
+  require better.size == worse.size, every reply in 0..worse.size { better[reply] >= worse[reply] }
+  claim better.sum() >= worse.sum()
+  claim if dominates(better, worse) { better.sum() > worse.sum() }
 
-  List
-    .filled_by(rows.size, row => row)
-    .filter(row => not rows.any(other => is_better(other, rows[row])))
+  if worse.size > 0 {
+    dominating_adds_up(better[..worse.size - 1], worse[..worse.size - 1])
+  }
+}
+
+// The row with the largest sum.
+spec fn richest(rows: [List<Int>]) -> Int {
+  claim if rows.size > 0 {
+    0 <= result < rows.size and every row in rows { row.sum() <= rows[result].sum() }
+  }
+
+  if rows.size <= 1 { return 0 }
+  last = rows.size - 1
+  earlier = richest(rows[..last])
+  if rows[last].sum() > rows[earlier].sum() { last } else { earlier }
+}
+
+fn undominated(rows: [List<Int>]) -> List<Int> {
+  proved require is_table(rows)
+  claim never panics
+  claim result.size > 0 and every row in result { is_undominated(rows, row) }
+
+  // There's always at least one, since nothing dominates the row with the largest sum.
+  prove every other in rows { not dominates(other, rows[richest(rows)]) } by {
+    if dominates(other, rows[richest(rows)]) { dominating_adds_up(other, rows[richest(rows)]) }
+  }
+
+  var kept = List<Int>()
+  for index, row in rows {
+    invariant every earlier in kept { is_undominated(rows, earlier) }
+    invariant if index > richest(rows) { kept.size > 0 }
+
+    if not rows.any(other => is_better(other, row)) { kept.push(index) }
+  }
+
+  kept
 }
 
 // A player who learns by "regret matching plus": it plays each choice in proportion to how much it
 // wishes it had played it so far. When two of them take turns, their average play nears the best
 // mix.
 type Learner { regrets: List<F64>, chances: List<F64> }
+  claim @regrets.size == @chances.size
 
 fn Learner.new(choices: Size) -> Learner {
   Learner { regrets: List.filled(choices, 0.0), chances: List.filled(choices, 1.0 / F64(choices)) }
@@ -67,9 +106,15 @@ fn Learner.learn(edit self, payoff: fn(Int) -> F64) {
 
 // Returns a weight for each row, in about the proportions that make our worst case best.
 fn balanced_weights(rows: [List<Int>]) -> List<F64> {
+  proved require is_table(rows)
+  claim never panics
+  claim result.size == rows.size
+
   var us = Learner(rows.size), them = Learner(rows[0].size)
   var weights = List.filled(rows.size, 0.0)
   for round in 1..=rehearsals {
+    invariant us.chances.size == rows.size and them.chances.size == rows[0].size
+
     us.learn(row => them.expected(reply => F64(rows[row][reply])))
     them.learn(reply => -us.expected(row => F64(rows[row][reply])))
 
@@ -82,6 +127,9 @@ fn balanced_weights(rows: [List<Int>]) -> List<F64> {
 
 // Deals out the tickets, each to the index that's furthest short of its share.
 fn apportion(weights: [F64]) -> List<Int> {
+  require not weights.is_empty()
+  claim never panics
+  claim every index in result { 0 <= index < weights.size }
   claim result.size == ticket_count
 
   total = weights.sum()
@@ -99,7 +147,8 @@ fn apportion(weights: [F64]) -> List<Int> {
 // Returns the tickets of a mixed strategy, each of which names a row. Dominated rows are dropped by
 // exact comparison first, so no error in the floating-point weights can give one a ticket.
 pub fn mix(rows: [List<Int>]) -> List<Int> {
-  require not rows.is_empty()
+  proved require is_table(rows)
+  claim never panics
   claim result.size == ticket_count
   claim every row in result { is_undominated(rows, row) }
 
