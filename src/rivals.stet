@@ -1,0 +1,33 @@
+// The computer's two chance decisions: which wrestler to enter, and which tap to draw from its hat.
+import random { Rng }
+import ./bout { Bout }
+import ./computer
+import ./stance { Stance, cut }
+import ./taps { Side, Tap }
+
+pub table Rival | title: Str     | height: Int | feet: Int | arms: Int {
+  ox            | "the Ox"       | 4           | 4         | 4
+  crane         | "the Crane"    | 5           | 2         | 5
+  pagoda        | "the Pagoda"   | 5           | 5         | 2
+  mantis        | "the Mantis"   | 3           | 3         | 6
+  tortoise      | "the Tortoise" | 3           | 6         | 3
+  crab          | "the Crab"     | 2           | 5         | 5
+}
+
+pub fn Rival.stance(self) -> Stance {
+  claim never panics
+
+  cut(@height, @feet, @arms) catch _ { panic("a rival's cut doesn't fit the paper") }
+}
+
+pub fn pick_rival(edit rng: Rng) -> Rival uses nothing { Rival.all[rng.below(Rival.all.size)] }
+
+pub data Pick { tap: Tap, hat: List<Tap> }
+
+pub fn pick_tap(bout: Bout, side: Side, edit rng: Rng) -> Pick uses nothing {
+  require not bout.is_over()
+  claim result.hat == computer.plan(bout, side) and result.hat.has(result.tap)
+
+  hat = computer.plan(bout, side)
+  Pick { tap: hat[rng.below(hat.size)], hat }
+}

@@ -1,0 +1,28 @@
+import ./taps { Taps, all_taps }
+
+test "taps are drawn about as often as their tickets say" {
+  bout = Bout(cut(4, 4, 4), Rival.crane.stance())
+  var rng = random.new(1), drawn = List<Tap>()
+  for _ in 0..100 { drawn.push(pick_tap(bout, :east, edit rng).tap) }
+
+  hat = computer.plan(bout, :east)
+  expect Set.of(drawn).size > 1
+  for tap in all_taps {
+    expect (drawn.count(other => other == tap) - hat.count(other => other == tap)).abs() <= 12
+  }
+}
+
+test "the computer beats a player who taps at random in most bouts" {
+  var rng = random.new(1), wins = 0
+  for _ in 0..30 {
+    var bout = Bout(cut(4, 4, 4), pick_rival(edit rng).stance())
+    while not bout.is_over() {
+      east = pick_tap(bout, :east, edit rng).tap
+      bout = bout.after(Taps { west: all_taps[rng.below(all_taps.size)], east })
+    }
+
+    if bout.verdict() == :won_by(:east) { wins += 1 }
+  }
+
+  expect wins >= 20
+}
