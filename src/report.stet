@@ -1,0 +1,86 @@
+// Puts a bout into words, for the player on the side `you`.
+import ./bout { Bout, Verdict }
+import ./figure { Fall }
+import ./ring { Ring }
+import ./rivals { Pick }
+import ./stance { Stance }
+import ./taps { Side, Tap, all_taps }
+import ./units { degree, mm }
+
+// Prints the size of a length or an angle. It rounds up, so that what's past a limit looks past it.
+fn magnitude(thousandths: Int) -> Text {
+  tenths = thousandths.abs().ceil_div(100)
+  "{tenths / 10}.{tenths % 10}"
+}
+
+pub fn body(stance: Stance) -> Text {
+  "{stance.height} {stance.feet} {stance.arms}: {stance.shoulder_height() / mm} mm tall, "
+    + "{2 * stance.half_base() / mm} mm feet, {stance.reach() / mm} mm arms, "
+    + "tips over past {stance.tipping_angle() / degree}°."
+}
+
+fn place(position: Int) -> Text {
+  if position == 0 { return "at the center" }
+  direction = if position < 0 { "west" } else { "east" }
+  "{magnitude(position)} mm {direction}"
+}
+
+fn lean(angle: Int) -> Text {
+  if angle == 0 { return "upright" }
+  direction = if angle > 0 { "forward" } else { "back" }
+  "leaning {magnitude(angle)}° {direction}"
+}
+
+fn stand(ring: Ring, side: Side) -> Text {
+  figure = ring.figure(side)
+  room = figure.room_behind()
+  relation = if room < 0 { "over" } else { "from" }
+  "{place(ring.position(side))}, {magnitude(room)} mm {relation} the edge, "
+    + "{lean(figure.lean)} (limit {figure.stance.tipping_angle() / degree}°)"
+}
+
+table fall_words(fall: Fall) -> Str {
+  :on_face     => "falls flat on his face!"
+  :on_back     => "topples over backward!"
+  :out_of_ring => "steps out of the ring!"
+}
+
+fn mishap(ring: Ring, side: Side) -> Str? {
+  if ring.fall(side) is some(fall) { return fall_words(fall) }
+  if ring.figure(side).needs_support() { return "stays up only by leaning on his opponent." }
+  none
+}
+
+// The lines that give both wrestlers' positions, their lean and any fall.
+pub fn state(ring: Ring, you: Side) -> List<Text> {
+  var lines: List<Text> = ["You:      {stand(ring, you)}", "Computer: {stand(ring, you.other())}"]
+  if mishap(ring, you) is some(words) { lines.push("Your wrestler {words}") }
+  if mishap(ring, you.other()) is some(words) { lines.push("The computer's wrestler {words}") }
+  lines
+}
+
+fn odds(hat: [Tap]) -> Text {
+  shares = all_taps.map(tap => (tap, hat.count(ticket => ticket == tap)))
+  shares
+    .filter(share => share.1 > 0)
+    .sorted_by(share => -share.1)
+    .map(((tap, tickets)) => "{tap.label()} {100 * tickets / hat.size}%")
+    .join(", ")
+}
+
+pub fn showdown(yours: Tap, pick: Pick) -> List<Text> {
+  [
+    "You tap {yours.label()}. The computer taps {pick.tap.label()}.",
+    "Its odds were {odds(pick.hat)}.",
+  ]
+}
+
+pub fn ending(bout: Bout, verdict: Verdict, you: Side) -> Text {
+  outcome = match verdict {
+    :won_by(side) => if side == you { "You win!" } else { "The computer wins." }
+    :drawn => "It's a draw."
+  }
+
+  if bout.is_down(:west) or bout.is_down(:east) { return outcome }
+  "Time is up, and the judges measure who has advanced further. {outcome}"
+}

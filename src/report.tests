@@ -1,0 +1,38 @@
+import ./helpers { pair, tap }
+import ./stance { cut }
+
+expect body(cut(5, 3, 4)) == "5 3 4: 55 mm tall, 12 mm feet, 40 mm arms, tips over past 17°."
+expect place(0) == "at the center" and lean(0) == "upright"
+expect lean(-18_000) == "leaning 18.0° back" and lean(18_001) == "leaning 18.1° forward"
+expect odds([tap("C1"), tap("A2"), tap("C1"), tap("C1")]) == "C1 75%, A2 25%"
+
+test "the opening state, from the east side" {
+  expect state(Ring(cut(4, 4, 4), cut(5, 6, 1)), :east) == [
+    "You:      30.0 mm east, 33.0 mm from the edge, leaning 1.3° forward (limit 20°)",
+    "Computer: 30.0 mm west, 35.0 mm from the edge, leaning 5.2° forward (limit 18°)",
+  ]
+}
+
+fn news(west: Stance, east: Stance, west_tap: Str, east_tap: Str, times: Int = 1) -> Text {
+  var ring = Ring(west, east)
+  for _ in 0..times { ring = ring.after(pair(west_tap, east_tap)) }
+  state(ring, :west)[2..].join(" ")
+}
+
+test "each kind of trouble is reported" {
+  even = cut(4, 4, 4)
+  expect news(even, even, "A3", "B3") == "Your wrestler stays up only by leaning on his opponent."
+  expect news(cut(4, 1, 1), cut(4, 4, 1), "A3", "B3") == "Your wrestler falls flat on his face!"
+  expect news(even, cut(10, 1, 1), "C3", "C3") == "The computer's wrestler topples over backward!"
+  expect news(cut(2, 5, 5), cut(2, 9, 1), "A2", "A1", times: 15)
+    == "The computer's wrestler steps out of the ring!"
+}
+
+test "the ending names the winner, and the judges if they decided" {
+  start = Bout(cut(4, 4, 4), cut(10, 1, 1))
+  toppled = start.after(pair("C3", "C3"))
+  expect ending(toppled, :won_by(:west), you: :west) == "You win!"
+  expect ending(toppled, :won_by(:west), you: :east) == "The computer wins."
+  expect ending(start, :drawn, you: :west)
+    == "Time is up, and the judges measure who has advanced further. It's a draw."
+}
