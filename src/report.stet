@@ -84,3 +84,9 @@ pub fn ending(bout: Bout, verdict: Verdict, you: Side) -> Text {
   if bout.is_down(:west) or bout.is_down(:east) { return outcome }
   "Time is up, and the judges measure who has advanced further. {outcome}"
 }
+
+pub fn score(verdicts: [Verdict], you: Side) -> Text {
+  wins = verdicts.count(verdict => verdict == :won_by(you))
+  losses = verdicts.count(verdict => verdict == :won_by(you.other()))
+  "Score: you {wins}, computer {losses}. Cut again for another bout, or type quit."
+}

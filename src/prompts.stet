@@ -1,0 +1,60 @@
+// Asks the player questions. No other module reads standard input.
+import io
+import system
+import ./answers
+import ./bout { Bout, max_exchanges }
+import ./stance { Stance, allowance }
+import ./taps { Tap }
+
+// The player typed "quit", or the input ended.
+pub data Quit {}
+
+const help = """
+  Make the other wrestler fall over, or push his heel out of the ring.
+  Cut: share your paper among height, feet and arms, as in 4 4 4.
+    Height hops forward faster and pushes harder, but tilts more.
+    Wide feet are harder to tip or push back, but slower to advance.
+    Long arms push first, but they're floppier and pull you forward.
+  Tap: choose a spot, A to E, and a strength, 1 (soft) to 3 (hard), as in B2.
+    A tap slides and tilts BOTH wrestlers away from it, and fades with distance.
+    The two taps add up, so a charge can become a fall if the computer joins in.
+    You can lean forward past your limit, but only while he holds you up.
+  You can also type help or quit.
+  """
+
+pub fn print_help() { Console.print(help) }
+
+// Returns the answer, trimmed and in lower case.
+fn ask(question: Str) -> Text {
+  loop {
+    Console.print(question)
+    line = io.read_stdin_line(system.no_limit) else fail Quit {}
+    answer = line.utf8_lossy().trim().lower_ascii()
+    match answer {
+      "quit" | "q" => fail Quit {}
+      "help" | "?" => print_help()
+      else => return answer
+    }
+  }
+}
+
+pub fn ask_stance() -> Stance {
+  loop {
+    answer = ask("Cut a wrestler from {allowance} squares of paper. Height, feet and arms?")
+    return answers.parse_stance(answer) catch mistake {
+      Console.print(mistake.advice)
+      continue
+    }
+  }
+}
+
+pub fn ask_tap(bout: Bout) -> Tap {
+  loop {
+    answer =
+      ask("Exchange {bout.exchanges + 1} of {max_exchanges}. The computer has chosen. Your tap?")
+    return answers.parse_tap(answer) catch mistake {
+      Console.print(mistake.advice)
+      continue
+    }
+  }
+}
