@@ -3,6 +3,7 @@ import cli
 import io
 import random { Rng }
 import ./bout { Bout, Verdict }
+import ./picture
 import ./prompts { Quit, ask_stance, ask_tap }
 import ./report
 import ./rivals { pick_rival, pick_tap }
@@ -21,6 +22,8 @@ fn print_lines(lines: [Text]) {
 }
 
 fn show(bout: Bout, you: Side) {
+  Console.print("")
+  print_lines(picture.draw(bout.ring, you))
   print_lines(report.state(bout.ring, you))
   Console.print("")
 }
@@ -30,7 +33,7 @@ fn start_bout(you: Side, edit rng: Rng) -> Bout {
 
   rival = pick_rival(edit rng)
   yours = ask_stance()
-  Console.print("You take the {you.name} side, against {rival.title}.")
+  Console.print("You (@) take the {you.name} side, against {rival.title} (O).")
   Console.print("You cut {report.body(yours)}")
   Console.print("It cut  {report.body(rival.stance())}")
   match you {

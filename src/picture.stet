@@ -1,0 +1,104 @@
+// Draws the box and both wrestlers from the side, with west on the left.
+import ./figure { Figure, ring_radius }
+import ./ring { Ring }
+import ./taps { Side, Spot }
+import ./units { mm }
+
+const cell_width = 5 * mm / 2
+const cell_height = 10 * mm
+const center_column = 39
+const width = 2 * center_column + 1
+const box_radius = 85 * mm
+
+// Positions round away from the center, so a mirrored ring gives a mirrored picture.
+fn column(position: Int) -> Int {
+  center_column + position.sign() * ((position.abs() + cell_width / 2) / cell_width)
+}
+
+// The rows go from the bottom up.
+type Canvas { rows: List<List<u8>> = [] }
+
+// Whatever hangs past the side of the picture is left out.
+fn Canvas.line(edit self, row: Int, from: Int, to: Int, ink: u8) {
+  @rows.grow_to(row + 1, List.filled(width, u8(' ')))
+  for at in column(min(from, to))..=column(max(from, to)) {
+    if 0 <= at < width { @rows[row][at] = ink }
+  }
+}
+
+fn Canvas.dot(edit self, row: Int, position: Int, ink: u8) { @line(row, position, position, ink) }
+
+fn Canvas.lines(self) -> List<Text> { @rows.reversed().map(row => row.trim_end().utf8_lossy()) }
+
+fn shoulder_row(figure: Figure) -> Int { figure.stance.shoulder_height() / cell_height }
+
+fn body_position(ring: Ring, side: Side, row: Int) -> Int {
+  side.facing * ring.figure(side).body_at(row * cell_height)
+}
+
+fn is_lying(ring: Ring, side: Side) -> Bool { ring.fall(side) is some(:on_face | :on_back) }
+
+// His arms stop where they meet the opponent.
+fn Canvas.draw_arms(edit self, ring: Ring, side: Side) {
+  figure = ring.figure(side)
+  row = shoulder_row(figure) - 1
+  chest = body_position(ring, side, row)
+  gap = side.facing * (body_position(ring, side.other(), row) - chest)
+  @line(row, chest, chest + side.facing * gap.clamp(0, figure.stance.reach()), '-')
+}
+
+fn Canvas.draw_standing(edit self, ring: Ring, side: Side, head: u8) {
+  figure = ring.figure(side)
+  feet = ring.position(side)
+  @line(0, feet - figure.stance.half_base(), feet + figure.stance.half_base(), '_')
+
+  slope = body_position(ring, side, 1) - feet
+  ink: u8 = if slope.abs() < cell_width / 2 { '|' } else if slope > 0 { '/' } else { '\\' }
+  top = shoulder_row(figure)
+  for row in 0..top { @dot(row, body_position(ring, side, row), ink) }
+  @dot(top, body_position(ring, side, top), head)
+}
+
+// A fallen wrestler is crumpled to half his length, to keep his head in the picture.
+fn Canvas.draw_lying(edit self, ring: Ring, side: Side, head: u8) {
+  figure = ring.figure(side)
+  feet = ring.position(side)
+  top = feet + side.facing * figure.lean.sign() * figure.stance.shoulder_height() / 2
+  @line(0, feet, top, '~')
+  @dot(0, feet, '|')
+  @dot(0, top, head)
+}
+
+fn wrestlers(ring: Ring, you: Side) -> List<Text> {
+  var canvas = Canvas {}
+  for side in Side.all {
+    if not is_lying(ring, side) { canvas.draw_arms(ring, side) }
+  }
+
+  for side in [you.other(), you] {
+    head: u8 = if side == you { '@' } else { 'O' }
+    if is_lying(ring, side) {
+      canvas.draw_lying(ring, side, head)
+    } else {
+      canvas.draw_standing(ring, side, head)
+    }
+  }
+
+  canvas.lines()
+}
+
+fn box() -> List<Text> {
+  var canvas = Canvas {}
+  canvas.line(1, -box_radius, box_radius, '-')
+  canvas.line(1, -ring_radius, ring_radius, '=')
+  for corner in [-box_radius, box_radius] {
+    canvas.dot(1, corner, '+')
+    canvas.dot(0, corner, '|')
+  }
+
+  for spot in Spot.all { canvas.dot(0, spot.position, spot.name.upper_ascii()[0]) }
+
+  canvas.lines()
+}
+
+pub fn draw(ring: Ring, you: Side) -> List<Text> { wrestlers(ring, you) + box() }

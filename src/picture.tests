@@ -1,0 +1,37 @@
+import ./helpers { pair }
+import ./stance { Stance, cut }
+import ./taps { Taps }
+
+table reflection(ink: u8) -> u8 {
+  '/'  => '\\'
+  '\\' => '/'
+  else => ink
+}
+
+fn reflected(line: Str) -> Text {
+  line.pad_end(width).bytes.reversed().map(ink => reflection(ink)).trim_end().utf8_lossy()
+}
+
+test "a mirrored ring is drawn mirrored" (west: Stance, east: Stance, script: List<Taps>) {
+  var ring = Ring(west, east)
+  for taps in script { ring = ring.after(taps) }
+  expect wrestlers(ring.mirrored(), :east) == wrestlers(ring, :west).map(line => reflected(line))
+}
+
+test "a wrestler who leans in" {
+  expect draw(Ring(cut(5, 4, 3), cut(3, 6, 3)).after(pair("B2", "E1")), :west) == [
+    "                                    @",
+    "                                   /-------------- O",
+    "                                  /  --------------|",
+    "                                 /                 |",
+    "                                /                  |",
+    "                            ___/___             ___|____",
+    "     +----===========================================================----+",
+    "     | A               B               C               D               E |",
+  ]
+}
+
+test "a fallen wrestler lies the way he fell" {
+  lines = wrestlers(Ring(cut(4, 1, 1), cut(4, 4, 1)).after(pair("A3", "B3")), :west)
+  expect lines[lines.size - 1].contains("|~~~~~~~~~@")
+}
