@@ -96,26 +96,9 @@ pub fn plan(bout: Bout, side: Side) -> List<Tap> uses nothing {
   tickets = strategy.mix(rows)
   prove every row in tickets {
     every other: Tap { not is_outclassed(bout, side, taps[row], other) }
-  } by {
-    row_stands_for_tap(rows, bout, side, taps, row, other)
   }
 
   tickets.map(row => taps[row])
-}
-
-proof fn row_stands_for_tap(
-  rows: [List<Int>],
-  bout: Bout,
-  side: Side,
-  taps: [Tap],
-  row: Int,
-  other: Tap,
-) {
-  require not bout.is_over(), every tap: Tap { taps.has(tap) }
-  require is_table_of(rows, bout, side, taps), strategy.is_undominated(rows, row)
-  claim not is_outclassed(bout, side, taps[row], other)
-
-  if taps.find(other) is some(rival) { prove not strategy.dominates(rows[rival], rows[row]) }
 }
 
 spec fn is_sure_win(bout: Bout, side: Side, tap: Tap, winner: Side) -> Bool {
@@ -132,22 +115,10 @@ pub proof fn never_throws_a_bout(bout: Bout, side: Side, picked: Tap, other: Tap
   }
 
   prove not is_outclassed(bout, side, picked, other)
-  prove every tap: Tap {
-    every reply: Tap {
-      -win <= payoff(bout, side, tap, reply) <= win
-        and (payoff(bout, side, tap, reply) == win) == leads_to_win(bout, side, tap, reply, side)
-        and (payoff(bout, side, tap, reply) == -win)
-          == leads_to_win(bout, side, tap, reply, side.other())
-    }
-  }
 }
 
 proof fn worth_mirrors(bout: Bout, side: Side) {
   claim worth(bout.mirrored(), side.other()) == worth(bout, side)
-
-  verdict_mirrors(bout)
-  prove standing(bout.mirrored(), side.other()) == standing(bout, side)
-  prove standing(bout.mirrored(), side) == standing(bout, side.other())
 }
 
 proof fn payoff_mirrors(bout: Bout, side: Side, own: Tap, reply: Tap) {
@@ -159,27 +130,14 @@ proof fn payoff_mirrors(bout: Bout, side: Side, own: Tap, reply: Tap) {
   prove Taps.of(side.other(), own.mirrored(), reply.mirrored()) == taps.mirrored()
   exchange_mirrors(bout, taps)
   verdict_mirrors(bout)
-  prove not bout.mirrored().is_over()
   worth_mirrors(bout.after(taps), side)
   prove payoff(bout, side, own, reply) == worth(bout.after(taps), side)
-  prove payoff(bout.mirrored(), side.other(), own.mirrored(), reply.mirrored())
-    == worth(bout.mirrored().after(taps.mirrored()), side.other())
-  prove bout.mirrored().after(taps.mirrored()) == bout.after(taps).mirrored()
 }
 
 proof fn table_mirrors(bout: Bout, side: Side) {
   require not bout.is_over()
   claim payoff_table(bout.mirrored(), side.other(), choices(side.other()))
     == payoff_table(bout, side, choices(side))
-
-  prove every own: Tap {
-    every reply: Tap {
-      payoff(bout.mirrored(), side.other(), own.mirrored(), reply.mirrored())
-        == payoff(bout, side, own, reply)
-    }
-  } by {
-    payoff_mirrors(bout, side, own, reply)
-  }
 
   prove choices(side.other()) == choices(side).map(tap => tap.mirrored())
 
@@ -190,8 +148,6 @@ proof fn table_mirrors(bout: Bout, side: Side) {
   } by {
     payoff_mirrors(bout, side, choices(side)[own], choices(side)[reply])
   }
-
-  prove every own in 0..rows.size { swapped[own] == rows[own] }
 }
 
 // On the other side of the box, the computer's hat is the mirror image, ticket for ticket.

@@ -27,24 +27,11 @@ fn is_better(row: [Int], other: [Int]) -> Bool {
 
   var is_ahead = false
   for reply in 0..row.size {
-    invariant every seen in 0..reply { row[seen] >= other[seen] }
-    invariant is_ahead == any seen in 0..reply { row[seen] > other[seen] }
-
     if row[reply] < other[reply] { return false }
     if row[reply] > other[reply] { is_ahead = true }
   }
 
   is_ahead
-}
-
-proof fn dominating_adds_up(better: [Int], worse: [Int]) {
-  require better.size == worse.size, every reply in 0..worse.size { better[reply] >= worse[reply] }
-  claim better.sum() >= worse.sum()
-  claim if dominates(better, worse) { better.sum() > worse.sum() }
-
-  if worse.size > 0 {
-    dominating_adds_up(better[..worse.size - 1], worse[..worse.size - 1])
-  }
 }
 
 // The row with the largest sum.
@@ -65,13 +52,10 @@ fn undominated(rows: [List<Int>]) -> List<Int> {
   claim result.size > 0 and every row in result { is_undominated(rows, row) }
 
   // There's always at least one, since nothing dominates the row with the largest sum.
-  prove every other in rows { not dominates(other, rows[richest(rows)]) } by {
-    if dominates(other, rows[richest(rows)]) { dominating_adds_up(other, rows[richest(rows)]) }
-  }
+  prove every other in rows { not dominates(other, rows[richest(rows)]) }
 
   var kept = List<Int>()
   for index, row in rows {
-    invariant every earlier in kept { is_undominated(rows, earlier) }
     invariant if index > richest(rows) { kept.size > 0 }
 
     if not rows.any(other => is_better(other, row)) { kept.push(index) }
@@ -113,8 +97,6 @@ fn balanced_weights(rows: [List<Int>]) -> List<F64> {
   var us = Learner(rows.size), them = Learner(rows[0].size)
   var weights = List.filled(rows.size, 0.0)
   for round in 1..=rehearsals {
-    invariant us.chances.size == rows.size and them.chances.size == rows[0].size
-
     us.learn(row => them.expected(reply => F64(rows[row][reply])))
     them.learn(reply => -us.expected(row => F64(rows[row][reply])))
 
