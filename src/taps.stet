@@ -55,6 +55,8 @@ pub fn Tap.label(self) -> Text { "{@spot.name.upper_ascii()}{@strength.force}" }
 pub data Taps { west: Tap, east: Tap }
 
 pub fn Taps.of(side: Side, own: Tap, reply: Tap) -> Taps {
+  claim (result.west, result.east) == if side == :west { (own, reply) } else { (reply, own) }
+
   match side {
     :west => Taps { west: own, east: reply }
     :east => Taps { west: reply, east: own }
