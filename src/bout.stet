@@ -2,6 +2,7 @@
 import ./ring { Ring, shaking_mirrors }
 import ./stance { Stance }
 import ./taps { Side, Taps }
+import ./units { mm }
 
 pub const max_exchanges = 15
 
@@ -12,8 +13,14 @@ pub type Bout { pub readonly ring: Ring, pub readonly exchanges: Exchanges }
 pub type Verdict = won_by(Side) | drawn
 
 pub fn Bout.new(west: Stance, east: Stance) -> Bout {
+  claim result.stance(:west) == west and result.stance(:east) == east
+  claim result.ring.position(:west) == -30 * mm and result.ring.position(:east) == 30 * mm
+  claim result.exchanges == 0 and not result.is_over()
+
   Bout { ring: Ring(west, east), exchanges: 0 }
 }
+
+pub spec fn Bout.stance(self, side: Side) -> Stance { @ring.figure(side).stance }
 
 pub fn Bout.is_down(self, side: Side) -> Bool { @ring.fall(side) is not none }
 
@@ -47,6 +54,8 @@ pub fn Bout.after(self, taps: Taps) -> Bout {
   require not @is_over()
   claim never panics
   claim result.exchanges == @exchanges + 1
+  claim result.ring == @ring.after(taps)
+  claim every side: Side { result.stance(side) == @stance(side) }
 
   Bout { ring: @ring.after(taps), exchanges: @exchanges + 1 }
 }

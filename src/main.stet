@@ -31,6 +31,16 @@ fn show(bout: Bout, you: Side) {
 fn start_bout(you: Side, edit rng: Rng) -> Bout {
   claim before pick_rival(_) { ask_stance never called }
 
+  // You fight with the wrestler that you cut, and the computer with the one that it drew.
+  claim if succeeds {
+    last ask_stance returned typed
+      and last pick_rival returned drawn
+      and result.stance(you) == typed
+      and result.stance(you.other()) == drawn.stance()
+  }
+
+  claim if succeeds { result.exchanges == 0 and not result.is_over() }
+
   rival = pick_rival(edit rng)
   yours = ask_stance()
   Console.print("You (@) take the {you.name} side, against {rival.title} (O).")

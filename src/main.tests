@@ -20,6 +20,20 @@ fn computers_tap(seed: u8, yours: Tap) -> Text {
   rest.first_bytes(2)
 }
 
+test "you fight with the wrestler that you cut, from either side" with scenarios {
+  (side, opposite) = each(("west", "east"), ("east", "west"))
+  with_game(() => {
+    output = transcript("--seed 1 --side {side}", "1 10 1\n")
+    expect lines_with(output, ["You (@)", "You cut", "It cut", "You: ", "Computer: "]) == [
+      "You (@) take the {side} side, against the Tortoise (O).",
+      "You cut 1 10 1: 35 mm tall, 26 mm feet, 25 mm arms, tips over past 24°.",
+      "It cut  3 6 3: 45 mm tall, 18 mm feet, 35 mm arms, tips over past 20°.",
+      "You:      30.0 mm {side}, 29.0 mm from the edge, leaning 1.3° forward (limit 24°)",
+      "Computer: 30.0 mm {opposite}, 33.0 mm from the edge, leaning 3.9° forward (limit 20°)",
+    ]
+  })
+}
+
 test "the computer's tap doesn't depend on yours" (seed: u8, one: Tap, another: Tap)
     with scenarios {
   with_game(() => {

@@ -39,6 +39,8 @@ fn ask(question: Str) -> Text {
 }
 
 pub fn ask_stance() -> Stance {
+  claim if succeeds { last answers.parse_stance returned typed and result == typed }
+
   loop {
     answer = ask("Cut a wrestler from {allowance} squares of paper. Height, feet and arms?")
     return answers.parse_stance(answer) catch mistake {
@@ -49,6 +51,8 @@ pub fn ask_stance() -> Stance {
 }
 
 pub fn ask_tap(bout: Bout) -> Tap {
+  claim if succeeds { last answers.parse_tap returned typed and result == typed }
+
   loop {
     answer =
       ask("Exchange {bout.exchanges + 1} of {max_exchanges}. The computer has chosen. Your tap?")

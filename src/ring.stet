@@ -16,6 +16,8 @@ pub fn Ring.new(west: Stance, east: Stance) -> Ring {
 }
 
 pub fn Ring.figure(self, side: Side) -> Figure {
+  claim result == if side == :west { @west } else { @east }
+
   match side {
     :west => @west
     :east => @east
@@ -60,10 +62,12 @@ spec fn Ring.settled(self, taps: Taps, bounces_left: Size) -> Ring {
 pub fn Ring.after(self, taps: Taps) -> Ring {
   claim never panics
   claim result == @settled(taps, bounces)
+  claim result.west.stance == @west.stance and result.east.stance == @east.stance
 
   var ring = self
   for done in 0..bounces {
     invariant ring.settled(taps, bounces - done) == @settled(taps, bounces)
+    invariant ring.west.stance == @west.stance and ring.east.stance == @east.stance
 
     if ring.has_fall() { break }
     ring = ring.bounced(taps)

@@ -8,6 +8,8 @@ pub table Side | facing: Int {
 }
 
 pub fn Side.other(self) -> Side {
+  claim result != self
+
   match self {
     :west => :east
     :east => :west
