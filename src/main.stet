@@ -17,6 +17,12 @@ data Options {
 
 Options is cli.Cli { side as "--side" }
 
+// No other code can look ahead at the computer's tap, or at yours.
+claim never uses pick_tap except [play_exchange]
+claim never uses Rng.below except [pick_rival, pick_tap]
+claim never uses Stdin except [ask_stance, ask_tap]
+claim never uses ask_tap except [play_exchange]
+
 fn print_lines(lines: [Text]) {
   for line in lines { Console.print(line) }
 }
@@ -63,6 +69,12 @@ fn play_exchange(bout: Bout, you: Side, edit rng: Rng) -> Bout {
       and last ask_tap returned typed
       and result == bout.after(Taps.of(you, typed, picked.tap))
   }
+
+  // Nothing is printed until you've tapped but the question, which is never given the pick.
+  claim never uses Log
+  claim never uses Stdout except [ask_tap, print_lines]
+  claim before ask_tap(shown) { shown == bout }
+  claim before print_lines(_) { ask_tap returned _ }
 
   pick = pick_tap(bout, you.other(), edit rng)
   yours = ask_tap(bout)

@@ -1,5 +1,5 @@
 // These tests run the real main on a simulated machine.
-import server/scenarios { run_command }
+import server/scenarios { run_command, start_command, wait }
 import ./taps { Tap }
 
 fn with_game(scene: fn()) { scenarios.run(main, autostart: false, scene) }
@@ -38,6 +38,41 @@ test "the computer's tap doesn't depend on yours" (seed: u8, one: Tap, another: 
     with scenarios {
   with_game(() => {
     expect computers_tap(seed, one) == computers_tap(seed, another)
+  })
+}
+
+// What's on the screen when the game stops to wait for your first tap, and what your tap adds.
+fn around_first_tap(seed: Int) -> (Text, Text) {
+  game = start_command("--seed {seed}")
+  game.type_text("4 4 4\nhelp\nz9\n")
+  wait(1s)
+  screen = game.stdout()
+  expect screen.ends_with("Your tap?\n") and game.stderr() == ""
+
+  game.type_text("b2\nquit\n")
+  expect game.wait_for_exit(1s) == 0
+  (screen, game.stdout()[screen.size..])
+}
+
+test "the screen is the same before you tap, whatever the computer has picked" with scenarios {
+  with_game(() => {
+    games = List.filled_by(12, seed => around_first_tap(seed))
+    var differing_picks = 0
+    for (screen, showdown) in games {
+      for (other_screen, other_showdown) in games {
+        if lines_with(screen, ["It cut"]) != lines_with(other_screen, ["It cut"]) { continue }
+        expect screen == other_screen
+        if showdown.lines()[0] != other_showdown.lines()[0] { differing_picks += 1 }
+      }
+    }
+
+    expect differing_picks > 0
+  })
+}
+
+test "without a seed, the computer's luck differs from game to game" with scenarios {
+  with_game(() => {
+    expect Set.of(List.filled_by(8, _ => transcript("", "4 4 4\nb2\n"))).size > 1
   })
 }
 
