@@ -24,6 +24,8 @@ claim never uses Stdin except [ask_stance, ask_tap]
 claim never uses ask_tap except [play_exchange]
 
 fn print_lines(lines: [Text]) {
+  claim Console.print.calls.map(call => call.args.t) == lines
+
   for line in lines { Console.print(line) }
 }
 
@@ -75,6 +77,15 @@ fn play_exchange(bout: Bout, you: Side, edit rng: Rng) -> Bout {
   claim never uses Stdout except [ask_tap, print_lines]
   claim before ask_tap(shown) { shown == bout }
   claim before print_lines(_) { ask_tap returned _ }
+
+  // Then you're shown the two taps that are played, and the hat that the computer's came from.
+  claim before print_lines(lines) {
+    last pick_tap returned picked
+      and last ask_tap returned typed
+      and lines == report.showdown(typed, picked)
+  }
+
+  claim if succeeds { print_lines.calls.size == 1 }
 
   pick = pick_tap(bout, you.other(), edit rng)
   yours = ask_tap(bout)

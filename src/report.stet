@@ -59,16 +59,32 @@ pub fn state(ring: Ring, you: Side) -> List<Text> {
   lines
 }
 
+data Share { tap: Tap, tickets: Int }
+
+// The taps that are in the hat, with the likeliest first.
+fn shares(hat: [Tap]) -> List<Share> {
+  claim every share in result {
+    share.tickets > 0 and share.tickets == hat.count(ticket => ticket == share.tap)
+  }
+
+  claim every tap in hat { result.any(share => share.tap == tap) }
+
+  all_taps
+    .map(tap => Share { tap, tickets: hat.count(ticket => ticket == tap) })
+    .filter(share => share.tickets > 0)
+    .sorted_by(share => -share.tickets)
+}
+
 fn odds(hat: [Tap]) -> Text {
-  shares = all_taps.map(tap => (tap, hat.count(ticket => ticket == tap)))
-  shares
-    .filter(share => share.1 > 0)
-    .sorted_by(share => -share.1)
-    .map(((tap, tickets)) => "{tap.label()} {100 * tickets / hat.size}%")
-    .join(", ")
+  claim last shares(counted) returned _ and counted == hat
+
+  shares(hat).map(share => "{share.tap.label()} {100 * share.tickets / hat.size}%").join(", ")
 }
 
 pub fn showdown(yours: Tap, pick: Pick) -> List<Text> {
+  // The odds shown are those that the computer drew from.
+  claim result.size == 2 and result[1] == "Its odds were {odds(pick.hat)}."
+
   [
     "You tap {yours.label()}. The computer taps {pick.tap.label()}.",
     "Its odds were {odds(pick.hat)}.",

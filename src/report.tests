@@ -6,6 +6,22 @@ expect place(0) == "at the center" and lean(0) == "upright"
 expect lean(-18_000) == "leaning 18.0° back" and lean(18_001) == "leaning 18.1° forward"
 expect odds([tap("C1"), tap("A2"), tap("C1"), tap("C1")]) == "C1 75%, A2 25%"
 
+test "the showdown gives both taps, and the hat that the computer's came from" {
+  pick = Pick { tap: tap("E1"), hat: [tap("B3"), tap("E1"), tap("B3"), tap("A2"), tap("B3")] }
+  expect showdown(tap("D2"), pick)
+    == ["You tap D2. The computer taps E1.", "Its odds were B3 60%, A2 20%, E1 20%."]
+}
+
+test "the printed odds read back as the hat" (hat: [Tap; 100]) {
+  var read_back = List<Tap>()
+  for entry in odds(hat).split_text(", ") {
+    (label, some(percent)) = entry.trim_suffix("%").cut(' ') else panic("no percentage")
+    read_back.grow_by(percent.to_int() else panic("not a number"), tap(label))
+  }
+
+  expect read_back.sorted_by(ticket => ticket.label()) == hat.sorted_by(ticket => ticket.label())
+}
+
 test "the opening state, from the east side" {
   expect state(Ring(cut(4, 4, 4), cut(5, 6, 1)), :east) == [
     "You:      30.0 mm east, 33.0 mm from the edge, leaning 1.3° forward (limit 20°)",

@@ -28,6 +28,12 @@ pub fn pick_tap(bout: Bout, side: Side, edit rng: Rng) -> Pick uses nothing {
   require not bout.is_over()
   claim result.hat == computer.plan(bout, side) and result.hat.has(result.tap)
 
+  // One draw decides it, and that's among all of the tickets.
+  claim Rng.below.calls.size == 1
+  claim last Rng.below(_, tickets) returned drawn
+    and tickets == result.hat.size
+    and result.tap == result.hat[drawn]
+
   hat = computer.plan(bout, side)
   Pick { tap: hat[rng.below(hat.size)], hat }
 }
