@@ -24,6 +24,14 @@ pub spec fn Bout.stance(self, side: Side) -> Stance { @ring.figure(side).stance 
 
 pub fn Bout.is_down(self, side: Side) -> Bool { @ring.fall(side) is not none }
 
+// How far a wrestler's feet are from where they started, toward the opponent's end.
+spec fn Bout.advance(self, side: Side) -> Int {
+  match side {
+    :west => @ring.position(:west) + 30 * mm
+    :east => 30 * mm - @ring.position(:east)
+  }
+}
+
 // Returns none while the bout goes on.
 pub fn Bout.verdict(self) -> Verdict? {
   // A wrestler who is down never wins, and one who is left standing alone always does.
@@ -33,6 +41,14 @@ pub fn Bout.verdict(self) -> Verdict? {
   }
 
   claim (result is none) == (@exchanges < 15 and not @is_down(:west) and not @is_down(:east))
+
+  // Two falls are a draw. With none, the judges favor whoever has advanced further, if either has.
+  claim if @is_down(:west) and @is_down(:east) { result == :drawn }
+  claim if @exchanges == 15 and not @is_down(:west) and not @is_down(:east) {
+    (result == :won_by(:west)) == (@advance(:west) > @advance(:east))
+      and (result == :won_by(:east)) == (@advance(:east) > @advance(:west))
+      and (result == :drawn) == (@advance(:west) == @advance(:east))
+  }
 
   match (@is_down(:west), @is_down(:east)) {
     (true, true) => :drawn

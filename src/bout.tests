@@ -22,6 +22,14 @@ test "the judges give a stalled bout to whoever has advanced further" {
   expect bout.verdict() == :won_by(:west)
 }
 
+test "the judges favor the east side alike, and call a tie a draw" {
+  even = cut(4, 4, 4)
+  expect repeated(even, even, pair("A1", "E2")).verdict() == :won_by(:east)
+
+  tied = repeated(even, even, pair("A1", "E1"))
+  expect tied.exchanges == 15 and not tied.is_down(:west) and tied.verdict() == :drawn
+}
+
 test "a fall ends the bout at once" {
   bout = repeated(cut(4, 4, 4), cut(10, 1, 1), pair("C3", "C3"))
   expect bout.exchanges == 1 and bout.ring.fall(:east) == :on_back
