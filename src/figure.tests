@@ -54,3 +54,17 @@ test "an opponent holds up a forward lean, up to a point, and never a backward o
   expect even(-15, 36).fall(close) == :on_face
   expect even(-15, -20).touches(close) and even(-15, -20).fall(close) == :on_back
 }
+
+test "either one's arms are enough to touch, once they reach the other's chest" {
+  long = Figure { stance: cut(3, 3, 6), ground: -25 * mm, lean: 0 }
+  short = Figure { stance: cut(3, 3, 1), ground: -25 * mm, lean: 0 }
+  expect not long.touches(short) and not short.touches(long)
+
+  nearer = each(Figure { ..short, ground: short.ground + 1 }, Figure { ..short, lean: degree })
+  expect long.touches(nearer) and nearer.touches(long)
+}
+
+test "only overlapping toes are moved apart, by half of the overlap each" {
+  expect even(-7).clear_of(even(-7)) == even(-7)
+  expect even(0).clear_of(even(-10)) == even(-2) and even(-10).clear_of(even(0)) == even(-12)
+}

@@ -2,14 +2,15 @@
 import ./figure { Fall, Figure }
 import ./stance { Stance }
 import ./taps { Side, Taps }
+import ./units { degree, mm }
 
 // The box bounces this many times after a pair of taps.
 const bounces = 8
 
 pub type Ring { pub readonly west: Figure, pub readonly east: Figure }
-  // The wrestlers never slide through each other.
-  claim @west.toe() <= -@east.toe()
   claim @west.is_within(5_000_000) and @east.is_within(5_000_000)
+  // The wrestlers never slide through each other.
+  claim @west.ground + @west.stance.half_base() <= -@east.ground - @east.stance.half_base()
 
 pub fn Ring.new(west: Stance, east: Stance) -> Ring {
   Ring { west: Figure(west), east: Figure(east) }
@@ -27,9 +28,36 @@ pub fn Ring.figure(self, side: Side) -> Figure {
 // Where a wrestler stands, measured eastward from the center as the spots are.
 pub fn Ring.position(self, side: Side) -> Int { side.facing * @figure(side).ground }
 
-pub fn Ring.fall(self, side: Side) -> Fall? { @figure(side).fall(@figure(side.other())) }
+// The rules for a fall, in the box's own terms and with the numbers that the player is told.
+spec fn Ring.lean_limit(self, side: Side) -> Int { (14 + @figure(side).stance.feet) * degree }
 
-fn Ring.has_fall(self) -> Bool { @fall(:west) is not none or @fall(:east) is not none }
+spec fn Ring.is_too_far_forward(self, side: Side) -> Bool {
+  @figure(side).lean > @lean_limit(side) + if @west.touches(@east) { 17 * degree } else { 0 }
+}
+
+spec fn Ring.is_too_far_back(self, side: Side) -> Bool { @figure(side).lean < -@lean_limit(side) }
+
+spec fn Ring.is_heel_out(self, side: Side) -> Bool {
+  match side {
+    :west => @position(:west) - @west.stance.half_base() < -72 * mm
+    :east => @position(:east) + @east.stance.half_base() > 72 * mm
+  }
+}
+
+pub fn Ring.fall(self, side: Side) -> Fall? {
+  claim (result == :on_face) == @is_too_far_forward(side)
+  claim (result == :on_back) == @is_too_far_back(side)
+  claim (result is not none)
+    == (@is_too_far_forward(side) or @is_too_far_back(side) or @is_heel_out(side))
+
+  @figure(side).fall(@figure(side.other()))
+}
+
+fn Ring.has_fall(self) -> Bool {
+  claim result == any side: Side { @fall(side) is not none }
+
+  @fall(:west) is not none or @fall(:east) is not none
+}
 
 pub fn Ring.mirrored(self) -> Ring {
   claim every side: Side {
