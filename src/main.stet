@@ -93,9 +93,30 @@ fn play_exchange(bout: Bout, you: Side, edit rng: Rng) -> Bout {
   bout.after(Taps.of(you, yours, pick.tap))
 }
 
+// Whether this is the bout as the last exchange left it, or as it started if there's been none.
+spec fn is_current(bout: Bout) -> Bool {
+  (last play_exchange returned latest and bout == latest)
+    or (play_exchange never called and last start_bout returned first and bout == first)
+}
+
 fn play_bout(you: Side, edit rng: Rng) -> Verdict {
+  // You keep your side, and each exchange carries on from the position that you were just shown.
+  claim before start_bout(side, _) { side == you and start_bout never called }
+  claim before show(shown, side) { side == you and is_current(shown) }
+  claim before play_exchange(from, side, _) {
+    side == you and is_current(from) and last show(from) returned _
+  }
+
+  // Every bout ends, with the verdict on the last position that you were shown.
+  claim play_exchange.calls.size <= 15
+  claim if succeeds {
+    last show(shown) returned _ and is_current(shown) and shown.verdict() == result
+  }
+
   var bout = start_bout(you, edit rng)
   loop {
+    invariant is_current(bout) and play_exchange.calls.size == bout.exchanges
+
     show(bout, you)
     if bout.verdict() is some(verdict) {
       Console.print(report.ending(bout, verdict, you))
