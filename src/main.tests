@@ -1,5 +1,9 @@
 // These tests run the real main on a simulated machine.
 import server/scenarios { run_command, start_command, wait }
+import ./computer
+import ./helpers { tap }
+import ./rivals { Rival }
+import ./stance { Stance, cut }
 import ./taps { Tap }
 
 fn with_game(scene: fn()) { scenarios.run(main, autostart: false, scene) }
@@ -18,6 +22,93 @@ fn computers_tap(seed: u8, yours: Tap) -> Text {
   output = transcript("--seed {seed}", "4 4 4\n{yours.label()}\n")
   (_, some(rest)) = output.cut_text("The computer taps ") else panic("no exchange was played")
   rest.first_bytes(2)
+}
+
+// A plain model of a session, which says what to type and every line that should be printed after
+// the help. It shares the physics, the hat and the wording of reports, but none of main's steps.
+type Session { you: Side, rng: Rng, typed: List<Text> = [], lines: List<Text> = [] }
+
+fn Session.show(edit self, bout: Bout) {
+  @lines += [""] + picture.draw(bout.ring, @you) + report.state(bout.ring, @you) + [""]
+}
+
+fn Session.ask_for_cut(edit self) {
+  @lines += ["", "Cut a wrestler from 12 squares of paper. Height, feet and arms?"]
+}
+
+// Plays a bout to its end, making the taps in turn, over and over.
+fn Session.fight(edit self, yours: Stance, script: [Tap]) -> Verdict {
+  rival = Rival.all[@rng.below(6)]
+  its = cut(rival.height, rival.feet, rival.arms) catch _ { panic("the rival doesn't fit") }
+  @ask_for_cut()
+  @typed.push("{yours.height} {yours.feet} {yours.arms}")
+  @lines.push("You (@) take the {@you.name} side, against {rival.title} (O).")
+  @lines += ["You cut {report.body(yours)}", "It cut  {report.body(its)}"]
+
+  is_west = @you == :west
+  var bout = if is_west { Bout(yours, its) } else { Bout(its, yours) }
+  @show(bout)
+  for exchange in 1..=15 {
+    hat = computer.plan(bout, if is_west { :east } else { :west })
+    drawn = hat[@rng.below(100)]
+    own = script[(exchange - 1) % script.size]
+    @lines.push("Exchange {exchange} of 15. The computer has chosen. Your tap?")
+    @typed.push(own.label())
+    @lines += report.showdown(own, rivals.Pick { tap: drawn, hat })
+
+    (west, east) = if is_west { (own, drawn) } else { (drawn, own) }
+    bout = bout.after(Taps { west, east })
+    @show(bout)
+    if bout.verdict() is some(verdict) {
+      @lines.push(report.ending(bout, verdict, @you))
+      return verdict
+    }
+  }
+
+  panic("the bout didn't end")
+}
+
+// Plays a bout with each cut, in both the model and the real program, and returns the verdicts.
+fn compare_with_model(seed: Int, you: Side, cuts: [Stance], script: [Tap]) -> List<Verdict> {
+  var session = Session { you, rng: random.new(seed) }, verdicts = List<Verdict>()
+  var wins = 0, losses = 0
+  for yours in cuts {
+    verdict = session.fight(yours, script)
+    verdicts.push(verdict)
+    if verdict is :won_by(winner) {
+      if winner == you { wins += 1 } else { losses += 1 }
+    }
+
+    session.lines.push(
+      "Score: you {wins}, computer {losses}. Cut again for another bout, or type quit."
+    )
+  }
+
+  session.ask_for_cut()
+  session.lines.push("Goodbye.")
+  output = transcript("--seed {seed} --side {you.name}", session.typed.join("\n"))
+  (_, some(after_help)) = output.cut_text("help or quit.\n") else panic("there was no help")
+  expect after_help.lines().map(line => copy line) == session.lines
+  verdicts
+}
+
+test "a session prints just what the model says" (
+  seed: u8,
+  you: Side,
+  cuts: [Stance; 2],
+  script: [Tap; 3],
+) with scenarios {
+  set_time_limit(120s)
+  with_game(() => { _ = compare_with_model(seed, you, cuts, script) })
+}
+
+test "a session with a win, a loss and a draw is scored" with scenarios {
+  set_time_limit(120s)
+  cuts = [cut(1, 5, 6), cut(4, 4, 4), cut(3, 6, 3)]
+  with_game(() => {
+    verdicts = compare_with_model(11, :west, cuts, [tap("C3")])
+    expect verdicts == [Verdict.won_by(:west), :drawn, :won_by(:east)]
+  })
 }
 
 test "you fight with the wrestler that you cut, from either side" with scenarios {

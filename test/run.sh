@@ -24,3 +24,10 @@ done
 { head -c 1000000 /dev/zero; printf '\n\377\376\n4 4 4\n'; } | "$PROGRAM" > out
 test "$(grep -c '^Type three whole numbers' out)" = 2
 grep -q '^You cut 4 4 4' out
+
+# Input that can't be read, such as a folder, is an error and not the end of the game.
+status=0
+"$PROGRAM" < . > out 2> errors || status=$?
+test "$status" = 1
+grep -q '^wrestlers: ' errors
+test "$(grep -c Goodbye out)" = 0
