@@ -28,6 +28,31 @@ test "knowing the odds gains next to nothing" (west: Stance, east: Stance, scrip
   expect guarantee(bout, :west) + guarantee(bout, :east) > -win * 6 / 100
 }
 
+fn can_end(bout: Bout) -> Bool {
+  all_taps.any(west => all_taps.any(east => bout.after(Taps { west, east }).is_over()))
+}
+
+// Few exchanges are like this, so generated ones would miss them. A millimeter of ground is worth
+// 1,000 points or more.
+test "where nobody can fall, knowing the odds gains less than a millimeter" {
+  set_time_limit(120s)
+  var bouts: List<Bout> = [
+    Bout(cut(1, 5, 5), cut(1, 5, 5)),
+    Bout(cut(1, 4, 5), cut(2, 5, 5)),
+    Bout(cut(1, 7, 4), cut(2, 5, 5)),
+  ]
+  opening = Bout(cut(1, 6, 5), cut(1, 9, 2))
+  for index, west in all_taps {
+    for east in all_taps[index..] { bouts.push(opening.after(Taps { west, east })) }
+  }
+
+  calm = bouts.filter(bout => not bout.is_over() and not can_end(bout))
+  expect calm.size == 53
+  for bout in calm {
+    expect guarantee(bout, :west) + guarantee(bout, :east) > -750
+  }
+}
+
 test "the hat is mirrored on the other side" (west: Stance, east: Stance, script: List<Taps>) {
   bout = played(west, east, script)
   expect plan(bout.mirrored(), :west) == plan(bout, :east).map(tap => tap.mirrored())

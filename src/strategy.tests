@@ -1,3 +1,9 @@
+import ./bout { Bout }
+import ./computer { plan, worth }
+import ./helpers { played }
+import ./stance { Stance }
+import ./taps { Side, Taps, all_taps }
+
 fn percentages(rows: List<List<Int>>) -> List<Int> {
   tickets = mix(rows)
   List.filled_by(rows.size, row => tickets.count(ticket => ticket == row))
@@ -23,4 +29,57 @@ type Payoff = Int where -2 <= it <= 2
 
 test "a table that's full of ties still fills the hat" (grid: [[Payoff; 4]; 5]) {
   expect percentages(grid.map(row => row.map(payoff => Int(payoff)))).sum() == 100
+}
+
+type Weight = Int where 0 <= it <= 1000
+
+test "each weight is dealt its share, to within a ticket" (first: Weight, others: List<Weight>) {
+  weights = [F64(first + 1)] + others.map(weight => F64(weight))
+  tickets = apportion(weights)
+  for index, weight in weights {
+    share = 100.0 * weight / weights.sum()
+    expect (F64(tickets.count(ticket => ticket == index)) - share).abs() < 1.0
+  }
+}
+
+// One side's table for a real exchange, with a row and a column for each tap from A1 to E3.
+fn table_for(bout: Bout, side: Side) -> List<List<Int>> {
+  all_taps.map(own => all_taps.map(reply => worth(bout.after(Taps.of(side, own, reply)), side)))
+}
+
+// The chance of each row, before it's rounded to whole tickets.
+fn exact_chances(rows: [List<Int>]) -> List<F64> {
+  candidates = undominated(rows)
+  weights = balanced_weights(candidates.map(row => rows[row]))
+  var chances = List.filled(rows.size, 0.0)
+  for index, row in candidates { chances[row] = weights[index] / weights.sum() }
+  chances
+}
+
+fn exact_guarantee(rows: [List<Int>]) -> F64 {
+  var earned = List.filled(rows[0].size, 0.0)
+  for row, chance in exact_chances(rows) {
+    for reply, payoff in rows[row] { earned[reply] += chance * F64(payoff) }
+  }
+
+  earned.min_by(total => total) else panic("no replies")
+}
+
+// Two perfect mixes have guarantees that add up to 0, so the sum says how far both fall short,
+// without needing a second solver. Most of a hat's shortfall comes from rounding, which hides this.
+test "the unrounded mix is all but perfect" (west: Stance, east: Stance, script: List<Taps>) {
+  bout = played(west, east, script)
+  rows = table_for(bout, :west)
+  payoffs = rows.flat_map(row => copy row).sorted()
+  spread = F64(payoffs[payoffs.size - 1] - payoffs[0])
+  shortfall = -exact_guarantee(rows) - exact_guarantee(table_for(bout, :east))
+  expect shortfall.abs() <= spread * 0.0015 + 0.001
+}
+
+test "the hat is that mix, to within a ticket" (west: Stance, east: Stance, script: List<Taps>) {
+  bout = played(west, east, script)
+  hat = plan(bout, :west)
+  for row, chance in exact_chances(table_for(bout, :west)) {
+    expect (F64(hat.count(tap => tap == all_taps[row])) - 100.0 * chance).abs() < 1.0
+  }
 }
