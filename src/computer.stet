@@ -34,6 +34,50 @@ pub fn worth(bout: Bout, side: Side) -> Int {
   }
 }
 
+// What one side gains the other loses, so the table is a zero-sum game.
+pub proof fn worth_is_zero_sum(bout: Bout) { claim worth(bout, :west) == -worth(bout, :east) }
+
+// Whether `side` has at least as much ground in `better` as in `worse`, and leans no more.
+spec fn stands_as_well(better: Bout, worse: Bout, side: Side) -> Bool {
+  ahead = better.ring.figure(side)
+  behind = worse.ring.figure(side)
+  ahead.stance == behind.stance
+    and ahead.ground >= behind.ground
+    and ahead.lean.abs() <= behind.lean.abs()
+}
+
+proof fn standing_is_ordered(better: Bout, worse: Bout, side: Side) {
+  require not better.is_over(), not worse.is_over(), better.exchanges == worse.exchanges
+  require stands_as_well(better, worse, side)
+  claim standing(better, side) >= standing(worse, side)
+  claim if better.ring.figure(side).ground > worse.ring.figure(side).ground {
+    standing(better, side) > standing(worse, side)
+  }
+
+  ahead = better.ring.figure(side)
+  behind = worse.ring.figure(side)
+  less = 100 * ahead.lean.abs() / ahead.stance.tipping_angle()
+  more = 100 * behind.lean.abs() / ahead.stance.tipping_angle()
+  prove 0 <= less <= more
+  prove less * (170 + 2 * less) <= more * (170 + 2 * more)
+  prove ahead.ground * (6 + better.exchanges) - behind.ground * (6 + better.exchanges)
+    >= 6 * (ahead.ground - behind.ground)
+}
+
+// While a bout goes on, the computer never prefers to have less ground or more lean, or for its
+// opponent to have more ground or less lean. All else being equal, any ground gained is better.
+pub proof fn worth_favors_ground_and_balance(better: Bout, worse: Bout, side: Side) {
+  require not better.is_over(), not worse.is_over(), better.exchanges == worse.exchanges
+  require stands_as_well(better, worse, side), stands_as_well(worse, better, side.other())
+  claim worth(better, side) >= worth(worse, side)
+  claim if better.ring.figure(side).ground > worse.ring.figure(side).ground {
+    worth(better, side) > worth(worse, side)
+  }
+
+  standing_is_ordered(better, worse, side)
+  standing_is_ordered(worse, better, side.other())
+}
+
 spec fn leads_to_win(bout: Bout, side: Side, own: Tap, reply: Tap, winner: Side) -> Bool {
   opaque
   bout.after(Taps.of(side, own, reply)).verdict() == :won_by(winner)
@@ -86,6 +130,7 @@ spec fn is_outclassed(bout: Bout, side: Side, tap: Tap, other: Tap) -> Bool {
 pub fn plan(bout: Bout, side: Side) -> List<Tap> uses nothing {
   require not bout.is_over()
   claim never panics
+  claim terminates
   claim result.size == ticket_count
   claim every tap in result {
     every other: Tap { not is_outclassed(bout, side, tap, other) }

@@ -1,5 +1,18 @@
-import ./helpers { played }
+import ./helpers { pair, played }
 import ./stance { Stance, cut }
+
+test "the scoring weighs ground against lean" {
+  // Both are 30 mm back. Their leans are 28% and 6% of their limits.
+  opening = Bout(cut(4, 4, 4), cut(5, 6, 1))
+  expect standing(opening, :west) == -30_000 - 28 * 226
+  expect worth(opening, :west) == 6 * 182 - 28 * 226
+
+  // After six exchanges, ground counts double.
+  later = played(cut(4, 4, 4), cut(4, 4, 4), List.filled(6, pair("A1", "E1")))
+  expect later.exchanges == 6
+  expect later.ring.west.ground == -25_518 and 100 * later.ring.west.lean / 18_000 == 36
+  expect standing(later, :west) == 2 * -25_518 - 36 * 242
+}
 
 test "no tap in the hat is beaten everywhere" (west: Stance, east: Stance, script: List<Taps>) {
   bout = played(west, east, script)
