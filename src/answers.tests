@@ -1,3 +1,5 @@
+import ./taps { Spot, Strength }
+
 test "any stance can be typed" (stance: Stance) {
   gap = each(" ", ", ", "\t ")
   expect parse_stance("{stance.height}{gap}{stance.feet}{gap}{stance.arms}") == stance
@@ -18,6 +20,19 @@ test "a bad cut says what's wrong with it" {
   expect parse_stance("0 6 6") fails Mistake {
     advice: "Height, feet and arms each need at least 1 square.",
   }
+}
+
+test "every tap can be typed" {
+  (letter, spot) = each(("a", Spot.a), ("b", :b), ("c", :c), ("d", :d), ("e", :e))
+  (ending, strength) = each(
+    ("1", Strength.soft),
+    ("2", :firm),
+    ("3", :hard),
+    (" soft", :soft),
+    (" firm", :firm),
+    (" hard", :hard),
+  )
+  expect parse_tap("{letter}{ending}") == Tap { spot, strength }
 }
 
 test "a strength is a number or a word" {

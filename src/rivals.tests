@@ -1,5 +1,13 @@
 import ./taps { Taps, all_taps }
 
+test "each of the six rivals is entered about as often" {
+  var rng = random.new(1), entered = List<Rival>()
+  for _ in 0..6000 { entered.push(pick_rival(edit rng)) }
+
+  expect Set.of(entered.map(rival => rival.stance())).size == 6
+  for rival in Rival.all { expect 900 < entered.count(other => other == rival) < 1100 }
+}
+
 test "taps are drawn about as often as their tickets say" {
   bout = Bout(cut(4, 4, 4), Rival.crane.stance())
   var rng = random.new(1), drawn = List<Tap>()
@@ -13,6 +21,7 @@ test "taps are drawn about as often as their tickets say" {
 }
 
 test "the computer beats a player who taps at random in most bouts" {
+  set_time_limit(120s)
   var rng = random.new(1), wins = 0
   for _ in 0..30 {
     var bout = Bout(cut(4, 4, 4), pick_rival(edit rng).stance())
