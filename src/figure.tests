@@ -36,6 +36,18 @@ test "longer arms win a shoving match, and so does height" {
   expect plain.pushed_by(strong).ground < strong.pushed_by(plain).ground < -12 * mm
 }
 
+test "a push and its recoil, worked by hand" {
+  short = Figure { stance: cut(2, 4, 6), ground: -10 * mm, lean: 0 }
+  tall = Figure { stance: cut(7, 3, 2), ground: -10 * mm, lean: 0 }
+
+  // Their arms bend by 30 mm and 10 mm.
+  expect short.push_on(tall) == 30_000 * 8 / 10 * 12 / 14
+  expect tall.push_on(short) == 10_000 * 8 / 6 * 17 / 14
+
+  // He takes the tall one's 16,190, and a tenth of his own 20,571.
+  expect short.pushed_by(tall) == Figure { ..short, ground: -10_000 - 4196, lean: -1277 }
+}
+
 test "nobody is pushed from out of reach" { expect even(-30).pushed_by(even(-30)) == even(-30) }
 
 test "he falls only once he's past a limit" {

@@ -190,6 +190,14 @@ test "mistakes and help cost no turn, and don't change the computer's tap" with 
   })
 }
 
+test "help is printed at the start, and whenever it's asked for" with scenarios {
+  word = each("help", "?", " HELP ")
+  with_game(() => {
+    output = transcript("", "{word}\n4 4 4\n{word}\n")
+    expect output.count("Make the other wrestler fall over") == 3 and not output.contains("Type ")
+  })
+}
+
 test "quit, or the end of the input, ends the game at any question" with scenarios {
   input = each("", "quit\n4 4 4\nb2\n", "4 4 4\n", "4 4 4\nQ\nb2\n")
   with_game(() => {

@@ -35,3 +35,17 @@ test "a fallen wrestler lies the way he fell" {
   lines = wrestlers(Ring(cut(4, 1, 1), cut(4, 4, 1)).after(pair("A3", "B3")), :west)
   expect lines[lines.size - 1].contains("|~~~~~~~~~@")
 }
+
+test "a wrestler who topples backward lies behind his feet" {
+  lines = wrestlers(Ring(cut(10, 1, 1), cut(4, 4, 4)).after(pair("C3", "C3")), :west)
+  expect lines[lines.size - 1].contains("@~~~~~~~~~~~~~~~|")
+}
+
+test "a wrestler who steps out is drawn standing" {
+  var ring = Ring(cut(2, 5, 5), cut(2, 9, 1))
+  for _ in 0..15 { ring = ring.after(pair("A2", "A1")) }
+
+  lines = wrestlers(ring, :west)
+  expect ring.fall(:east) == :out_of_ring
+  expect lines[0].contains("O") and not lines.any(line => line.contains("~"))
+}

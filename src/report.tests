@@ -29,6 +29,26 @@ test "the opening state, from the east side" {
   ]
 }
 
+// Whether the first number in the phrase is `actual`, rounded up to a tenth. The word `negative`
+// gives its sign, and a phrase with no number means 0.
+fn says(phrase: Str, actual: Int, negative: Str) -> Bool {
+  numbers = phrase.words().filter_map(word => word.trim_suffix("°").replace(".", "").to_int())
+  size = 100 * (numbers.first() else 0)
+  phrase.contains(negative) == (actual < 0) and actual.abs() <= size < actual.abs() + 100
+}
+
+test "the printed positions and lean read back as the real ones" (ring: Ring, you: Side) {
+  lines = state(ring, you)
+  for (line, side) in [(lines[0], you), (lines[1], you.other())] {
+    figure = ring.figure(side)
+    phrases = line.split_text(", ").list()
+    expect says(phrases[0], ring.position(side), negative: "west")
+    expect says(phrases[1], 72_000 + figure.ground - figure.stance.half_base(), negative: "over")
+    expect says(phrases[2].cut('(').0, figure.lean, negative: "back")
+    expect line.ends_with("(limit {14 + figure.stance.feet}°)")
+  }
+}
+
 fn news(west: Stance, east: Stance, west_tap: Str, east_tap: Str, times: Int = 1) -> Text {
   var ring = Ring(west, east)
   for _ in 0..times { ring = ring.after(pair(west_tap, east_tap)) }
@@ -40,6 +60,8 @@ test "each kind of trouble is reported" {
   expect news(even, even, "A3", "B3") == "Your wrestler stays up only by leaning on his opponent."
   expect news(cut(4, 1, 1), cut(4, 4, 1), "A3", "B3") == "Your wrestler falls flat on his face!"
   expect news(even, cut(10, 1, 1), "C3", "C3") == "The computer's wrestler topples over backward!"
+  expect news(even, even, "C3", "C3")
+    == "Your wrestler topples over backward! The computer's wrestler topples over backward!"
   expect news(cut(2, 5, 5), cut(2, 9, 1), "A2", "A1", times: 15)
     == "The computer's wrestler steps out of the ring!"
 }
@@ -49,6 +71,7 @@ test "the ending names the winner, and the judges if they decided" {
   toppled = start.after(pair("C3", "C3"))
   expect ending(toppled, :won_by(:west), you: :west) == "You win!"
   expect ending(toppled, :won_by(:west), you: :east) == "The computer wins."
+  expect ending(toppled.mirrored(), :won_by(:east), you: :west) == "The computer wins."
   expect ending(start, :drawn, you: :west)
     == "Time is up, and the judges measure who has advanced further. It's a draw."
 }
