@@ -35,7 +35,7 @@ spec fn Bout.advance(self, side: Side) -> Int {
 // Returns none while the bout goes on.
 pub fn Bout.verdict(self) -> Verdict? {
   // A wrestler who is down never wins, and one who is left standing alone always does.
-  claim if result is some(:won_by(side)) { not @is_down(side) }
+  claim if result is some(:won_by(side)) { @ring.fall(side) is none }
   claim every side: Side {
     if @is_down(side.other()) and not @is_down(side) { result == :won_by(side) }
   }

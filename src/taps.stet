@@ -65,6 +65,11 @@ pub fn Taps.of(side: Side, own: Tap, reply: Tap) -> Taps {
   }
 }
 
-pub fn Taps.mirrored(self) -> Taps { Taps { west: @east.mirrored(), east: @west.mirrored() } }
+pub fn Taps.mirrored(self) -> Taps {
+  claim result.west.spot.position == -@east.spot.position and result.west.strength == @east.strength
+  claim result.east.spot.position == -@west.spot.position and result.east.strength == @west.strength
+
+  Taps { west: @east.mirrored(), east: @west.mirrored() }
+}
 
 expect all_taps.map(tap => tap.label()).join(" ") == "A1 A2 A3 B1 B2 B3 C1 C2 C3 D1 D2 D3 E1 E2 E3"
