@@ -126,6 +126,18 @@ spec fn is_outclassed(bout: Bout, side: Side, tap: Tap, other: Tap) -> Bool {
     })
 }
 
+// The table has a row and a column for every tap, so a tap that outclassed this row's would
+// dominate it.
+proof fn row_is_not_outclassed(rows: [List<Int>], bout: Bout, side: Side, taps: [Tap], row: Int) {
+  require not bout.is_over(), every tap: Tap { taps.has(tap) }
+  require is_table_of(rows, bout, side, taps), strategy.is_undominated(rows, row)
+  claim every other: Tap { not is_outclassed(bout, side, taps[row], other) }
+
+  prove every other in 0..taps.size { not is_outclassed(bout, side, taps[row], taps[other]) } by {
+    prove not strategy.dominates(rows[other], rows[row])
+  }
+}
+
 // Returns the hat that the computer draws its tap from.
 pub fn plan(bout: Bout, side: Side) -> List<Tap> uses nothing {
   require not bout.is_over()
@@ -141,6 +153,8 @@ pub fn plan(bout: Bout, side: Side) -> List<Tap> uses nothing {
   tickets = strategy.mix(rows)
   prove every row in tickets {
     every other: Tap { not is_outclassed(bout, side, taps[row], other) }
+  } by {
+    row_is_not_outclassed(rows, bout, side, taps, row)
   }
 
   tickets.map(row => taps[row])
