@@ -58,7 +58,6 @@ proof fn standing_is_ordered(better: Bout, worse: Bout, side: Side) {
   behind = worse.ring.figure(side)
   less = 100 * ahead.lean.abs() / ahead.stance.tipping_angle()
   more = 100 * behind.lean.abs() / ahead.stance.tipping_angle()
-  prove 0 <= less <= more
   prove less * (170 + 2 * less) <= more * (170 + 2 * more)
   prove ahead.ground * (6 + better.exchanges) - behind.ground * (6 + better.exchanges)
     >= 6 * (ahead.ground - behind.ground)
@@ -126,13 +125,13 @@ spec fn is_outclassed(bout: Bout, side: Side, tap: Tap, other: Tap) -> Bool {
     })
 }
 
-// The table has a row and a column for every tap, so a tap that outclassed this row's would
-// dominate it.
 proof fn row_is_not_outclassed(rows: [List<Int>], bout: Bout, side: Side, taps: [Tap], row: Int) {
   require not bout.is_over(), every tap: Tap { taps.has(tap) }
   require is_table_of(rows, bout, side, taps), strategy.is_undominated(rows, row)
   claim every other: Tap { not is_outclassed(bout, side, taps[row], other) }
 
+  // The table has a row and a column for every tap, so a tap that outclassed this row's would
+  // dominate it.
   prove every other in 0..taps.size { not is_outclassed(bout, side, taps[row], taps[other]) } by {
     prove not strategy.dominates(rows[other], rows[row])
   }

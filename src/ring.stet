@@ -95,7 +95,6 @@ pub fn Ring.after(self, taps: Taps) -> Ring {
   var ring = self
   for done in 0..bounces {
     invariant ring.settled(taps, bounces - done) == @settled(taps, bounces)
-    invariant ring.west.stance == @west.stance and ring.east.stance == @east.stance
 
     if ring.has_fall() { break }
     ring = ring.bounced(taps)
