@@ -15,6 +15,10 @@
 4. Swapping the two sides mirrors the result exactly.
 5. The wrestlers never slide through each other.
 6. A wrestler who is down never wins, and every bout ends.
+7. I fight with the wrestler that I cut.
+8. Nothing shows me the computer's tap before I've made mine.
+9. The odds shown are those that the computer drew from.
+10. If nobody falls, whoever's feet have advanced further wins, and an exact tie is a draw.
 
 ## Other rules
 - The ring's edge is 72 mm from the center, and a wrestler is out once his heel is past it. Both
@@ -23,7 +27,6 @@
   other, he can lean 17° further forward, but no further back.
 - The box bounces eight times in an exchange, and the first fall stops it. If both go down on the
   same bounce, the bout is drawn, and scores for nobody.
-- The judges favor whoever's feet have advanced further, and an exact tie is a draw.
 - The computer enters one of six wrestlers, drawn by chance before it sees your cut.
 - Lengths and angles are printed rounded up to a tenth, so what's past a limit looks past it.
 - A mistyped line is asked for again, and costs no turn. The end of the input is the same as `quit`,
