@@ -69,6 +69,7 @@ pub fn Bout.is_over(self) -> Bool { @verdict() is not none }
 pub fn Bout.after(self, taps: Taps) -> Bout {
   require not @is_over()
   claim never panics
+  claim terminates
   claim result.exchanges == @exchanges + 1
   claim result.ring == @ring.after(taps)
   claim every side: Side { result.stance(side) == @stance(side) }

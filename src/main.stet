@@ -109,6 +109,7 @@ fn play_bout(you: Side, edit rng: Rng) -> Verdict {
 
   // Every bout ends, with the verdict on the last position that you were shown.
   claim play_exchange.calls.size <= 15
+  claim before play_exchange(from, _, _) { not from.is_over() }
   claim if succeeds {
     last show(shown) returned _ and is_current(shown) and shown.verdict() == result
   }
