@@ -1,4 +1,4 @@
-import ./helpers { pair, played }
+import ./helpers { pair, played, replayed }
 import ./stance { Stance, cut }
 
 test "the scoring weighs ground against lean" {
@@ -38,6 +38,16 @@ fn guarantee(bout: Bout, side: Side) -> Int {
 // Two perfect mixes have guarantees that add up to 0. A single ticket can swing one by 2% of a win.
 test "knowing the odds gains next to nothing" (west: Stance, east: Stance, script: List<Taps>) {
   bout = played(west, east, script)
+  expect guarantee(bout, :west) + guarantee(bout, :east) > -win * 6 / 100
+}
+
+// In the last exchange every outcome is a whole win or loss, so rounding costs the most.
+test "knowing the odds gains next to nothing when the judges are about to decide" {
+  bout = replayed(
+    cut(4, 2, 3),
+    cut(4, 4, 4),
+    "E3/A1 C2/E3 C1/B1 E3/C2 B3/A1 C1/A2 B1/A2 C3/A1 E1/D3 A1/A1 E2/D1 B2/E2 E2/A3 A2/B3",
+  )
   expect guarantee(bout, :west) + guarantee(bout, :east) > -win * 6 / 100
 }
 

@@ -18,3 +18,10 @@ pub fn played(west: Stance, east: Stance, script: [Taps]) -> Bout {
 
   bout
 }
+
+// Plays exchanges that are written as west's tap and then east's, as in "A1/E2 C3/C3".
+pub fn replayed(west: Stance, east: Stance, moves: Str) -> Bout {
+  var bout = Bout(west, east)
+  for move in moves.words() { bout = bout.after(pair(move[..2], move[3..])) }
+  bout
+}
