@@ -42,6 +42,21 @@ test "each weight is dealt its share, to within a ticket" (first: Weight, others
   }
 }
 
+// Whatever the table, rounding costs no more than the chance that it moves from some taps to
+// others, times the 2,000,000 points between a win and a loss. Two hats have to stay within 60,000,
+// and the unrounded mixes may use 3,000 of that.
+test "rounding to tickets moves hardly any chance between taps" (drawn: [Weight; 15]) {
+  weights = drawn.map(weight => F64(weight + 1))
+  tickets = apportion(weights)
+  var moved = 0.0
+  for index, weight in weights {
+    dealt = F64(tickets.count(ticket => ticket == index)) / F64(tickets.size)
+    moved += max(dealt - weight / weights.sum(), 0.0)
+  }
+
+  expect moved < 0.014
+}
+
 // One side's table for a real exchange, with a row and a column for each tap from A1 to E3.
 fn table_for(bout: Bout, side: Side) -> List<List<Int>> {
   all_taps.map(own => all_taps.map(reply => worth(bout.after(Taps.of(side, own, reply)), side)))
