@@ -31,14 +31,17 @@ test "no tap in the hat is beaten everywhere" (west: Stance, east: Stance, scrip
 // What the hat earns on average against the reply that's worst for it.
 fn guarantee(bout: Bout, side: Side) -> Int {
   hat = plan(bout, side)
-  totals = all_taps.map(reply => hat.sum(tap => payoff(bout, side, tap, reply)))
+  counts = all_taps.map(tap => (tap, hat.count(ticket => ticket == tap)))
+  totals =
+    all_taps.map(reply => counts.sum(((tap, count)) => count * payoff(bout, side, tap, reply)))
   (totals.min() else panic("no replies")) / hat.size
 }
 
-// Two perfect mixes have guarantees that add up to 0. A single ticket can swing one by 2% of a win.
+// Two perfect mixes have guarantees that add up to 0. Rounding can cost each side 8,000 points, and
+// the unrounded mixes can be 3,000 short.
 test "knowing the odds gains next to nothing" (west: Stance, east: Stance, script: List<Taps>) {
   bout = played(west, east, script)
-  expect guarantee(bout, :west) + guarantee(bout, :east) > -win * 6 / 100
+  expect guarantee(bout, :west) + guarantee(bout, :east) > -20_000
 }
 
 // In the last exchange every outcome is a whole win or loss, so rounding costs the most.
@@ -48,7 +51,7 @@ test "knowing the odds gains next to nothing when the judges are about to decide
     cut(4, 4, 4),
     "E3/A1 C2/E3 C1/B1 E3/C2 B3/A1 C1/A2 B1/A2 C3/A1 E1/D3 A1/A1 E2/D1 B2/E2 E2/A3 A2/B3",
   )
-  expect guarantee(bout, :west) + guarantee(bout, :east) > -win * 6 / 100
+  expect guarantee(bout, :west) + guarantee(bout, :east) > -20_000
 }
 
 fn can_end(bout: Bout) -> Bool {

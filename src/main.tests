@@ -50,7 +50,7 @@ fn Session.fight(edit self, yours: Stance, script: [Tap]) -> Verdict {
   @show(bout)
   for exchange in 1..=15 {
     hat = computer.plan(bout, if is_west { :east } else { :west })
-    drawn = hat[@rng.below(100)]
+    drawn = hat[@rng.below(1000)]
     own = script[(exchange - 1) % script.size]
     @lines.push("Exchange {exchange} of 15. The computer has chosen. Your tap?")
     @typed.push(own.label())

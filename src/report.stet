@@ -75,10 +75,15 @@ fn shares(hat: [Tap]) -> List<Share> {
     .sorted_by(share => -share.tickets)
 }
 
+fn percentage(part: Int, whole: Int) -> Text {
+  tenths = 1000 * part / whole
+  "{tenths / 10}.{tenths % 10}%"
+}
+
 fn odds(hat: [Tap]) -> Text {
   claim last shares(counted) returned _ and counted == hat
 
-  shares(hat).map(share => "{share.tap.label()} {100 * share.tickets / hat.size}%").join(", ")
+  shares(hat).map(share => "{share.tap.label()} {percentage(share.tickets, hat.size)}").join(", ")
 }
 
 pub fn showdown(yours: Tap, pick: Pick) -> List<Text> {

@@ -4,19 +4,19 @@ import ./stance { cut }
 expect body(cut(5, 3, 4)) == "5 3 4: 55 mm tall, 12 mm feet, 40 mm arms, tips over past 17°."
 expect place(0) == "at the center" and lean(0) == "upright"
 expect lean(-18_000) == "leaning 18.0° back" and lean(18_001) == "leaning 18.1° forward"
-expect odds([tap("C1"), tap("A2"), tap("C1"), tap("C1")]) == "C1 75%, A2 25%"
+expect odds([tap("C1"), tap("A2"), tap("C1"), tap("C1")]) == "C1 75.0%, A2 25.0%"
 
 test "the showdown gives both taps, and the hat that the computer's came from" {
   pick = Pick { tap: tap("E1"), hat: [tap("B3"), tap("E1"), tap("B3"), tap("A2"), tap("B3")] }
   expect showdown(tap("D2"), pick)
-    == ["You tap D2. The computer taps E1.", "Its odds were B3 60%, A2 20%, E1 20%."]
+    == ["You tap D2. The computer taps E1.", "Its odds were B3 60.0%, A2 20.0%, E1 20.0%."]
 }
 
-test "the printed odds read back as the hat" (hat: [Tap; 100]) {
+test "the printed odds read back as the hat" (hat: [Tap; 1000]) {
   var read_back = List<Tap>()
   for entry in odds(hat).split_text(", ") {
     (label, some(percent)) = entry.trim_suffix("%").cut(' ') else panic("no percentage")
-    read_back.grow_by(percent.to_int() else panic("not a number"), tap(label))
+    read_back.grow_by(percent.replace(".", "").to_int() else panic("not a number"), tap(label))
   }
 
   expect read_back.sorted_by(ticket => ticket.label()) == hat.sorted_by(ticket => ticket.label())

@@ -16,7 +16,8 @@ test "taps are drawn about as often as their tickets say" {
   hat = computer.plan(bout, :east)
   expect Set.of(drawn).size > 1
   for tap in all_taps {
-    expect (drawn.count(other => other == tap) - hat.count(other => other == tap)).abs() <= 12
+    percent = hat.count(other => other == tap) / 10
+    expect (drawn.count(other => other == tap) - percent).abs() <= 12
   }
 }
 

@@ -1,8 +1,9 @@
 // How to play a zero-sum game from its table. Each row is one of our choices, each column is one of
 // the opponent's replies, and a larger payoff is better for us.
 
-// A mixed strategy is a hat with this many tickets in it, so each is a chance of 1%.
-pub const ticket_count = 100
+// A mixed strategy is a hat with this many tickets in it, so each is a chance of 0.1%. Rounding
+// 15 shares to whole tickets misplaces fewer than 4 of them.
+pub const ticket_count = 1000
 
 const rehearsals = 4000
 

@@ -4,31 +4,31 @@ import ./helpers { played }
 import ./stance { Stance }
 import ./taps { Side, Taps, all_taps }
 
-fn percentages(rows: List<List<Int>>) -> List<Int> {
+fn ticket_counts(rows: List<List<Int>>) -> List<Int> {
   tickets = mix(rows)
   List.filled_by(rows.size, row => tickets.count(ticket => ticket == row))
 }
 
 test "games whose best mix is known" {
-  expect percentages([[1, -1], [-1, 1]]) == [50, 50]
-  expect percentages([[3, 0], [0, 1]]) == [25, 75]
-  expect percentages([[0, -1, 2], [1, 0, -1], [-2, 1, 0]]) == [25, 50, 25]
-  expect percentages([[1, 2], [0, 9]]) == [100, 0]
+  expect ticket_counts([[1, -1], [-1, 1]]) == [500, 500]
+  expect ticket_counts([[3, 0], [0, 1]]) == [250, 750]
+  expect ticket_counts([[0, -1, 2], [1, 0, -1], [-2, 1, 0]]) == [250, 500, 250]
+  expect ticket_counts([[1, 2], [0, 9]]) == [1000, 0]
 }
 
 test "a row that only ties against the best reply gets no ticket" {
-  expect percentages([[0, 0], [0, 1]]) == [0, 100]
+  expect ticket_counts([[0, 0], [0, 1]]) == [0, 1000]
 }
 
 test "equal rows don't rule each other out" {
-  expect percentages([[5, 5], [5, 5]]) == [50, 50]
-  expect percentages([[-7]]) == [100]
+  expect ticket_counts([[5, 5], [5, 5]]) == [500, 500]
+  expect ticket_counts([[-7]]) == [1000]
 }
 
 type Payoff = Int where -2 <= it <= 2
 
 test "a table that's full of ties still fills the hat" (grid: [[Payoff; 4]; 5]) {
-  expect percentages(grid.map(row => row.map(payoff => Int(payoff)))).sum() == 100
+  expect ticket_counts(grid.map(row => row.map(payoff => Int(payoff)))).sum() == 1000
 }
 
 type Weight = Int where 0 <= it <= 1000
@@ -37,14 +37,13 @@ test "each weight is dealt its share, to within a ticket" (first: Weight, others
   weights = [F64(first + 1)] + others.map(weight => F64(weight))
   tickets = apportion(weights)
   for index, weight in weights {
-    share = 100.0 * weight / weights.sum()
+    share = 1000.0 * weight / weights.sum()
     expect (F64(tickets.count(ticket => ticket == index)) - share).abs() < 1.0
   }
 }
 
 // Whatever the table, rounding costs no more than the chance that it moves from some taps to
-// others, times the 2,000,000 points between a win and a loss. Two hats have to stay within 60,000,
-// and the unrounded mixes may use 3,000 of that.
+// others, times the gap between the best and worst outcomes.
 test "rounding to tickets moves hardly any chance between taps" (drawn: [Weight; 15]) {
   weights = drawn.map(weight => F64(weight + 1))
   tickets = apportion(weights)
@@ -54,7 +53,7 @@ test "rounding to tickets moves hardly any chance between taps" (drawn: [Weight;
     moved += max(dealt - weight / weights.sum(), 0.0)
   }
 
-  expect moved < 0.014
+  expect moved < 0.004
 }
 
 // One side's table for a real exchange, with a row and a column for each tap from A1 to E3.
@@ -95,6 +94,6 @@ test "the hat is that mix, to within a ticket" (west: Stance, east: Stance, scri
   bout = played(west, east, script)
   hat = plan(bout, :west)
   for row, chance in exact_chances(table_for(bout, :west)) {
-    expect (F64(hat.count(tap => tap == all_taps[row])) - 100.0 * chance).abs() < 1.0
+    expect (F64(hat.count(tap => tap == all_taps[row])) - 1000.0 * chance).abs() < 1.0
   }
 }
