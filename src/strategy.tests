@@ -1,7 +1,7 @@
 import ./bout { Bout }
 import ./computer { plan, worth }
-import ./helpers { played }
-import ./stance { Stance }
+import ./helpers { played, replayed }
+import ./stance { Stance, cut }
 import ./taps { Side, Taps, all_taps }
 
 fn ticket_counts(rows: List<List<Int>>) -> List<Int> {
@@ -81,13 +81,25 @@ fn exact_guarantee(rows: [List<Int>]) -> F64 {
 
 // Two perfect mixes have guarantees that add up to 0, so the sum says how far both fall short,
 // without needing a second solver. Most of a hat's shortfall comes from rounding, which hides this.
+fn expect_all_but_perfect(ours: [List<Int>], theirs: [List<Int>]) {
+  payoffs = ours.flat_map(row => copy row).sorted()
+  spread = F64(payoffs[payoffs.size - 1] - payoffs[0])
+  shortfall = -exact_guarantee(ours) - exact_guarantee(theirs)
+  expect shortfall.abs() <= spread * 0.0015 + 0.001
+}
+
 test "the unrounded mix is all but perfect" (west: Stance, east: Stance, script: List<Taps>) {
   bout = played(west, east, script)
-  rows = table_for(bout, :west)
-  payoffs = rows.flat_map(row => copy row).sorted()
-  spread = F64(payoffs[payoffs.size - 1] - payoffs[0])
-  shortfall = -exact_guarantee(rows) - exact_guarantee(table_for(bout, :east))
-  expect shortfall.abs() <= spread * 0.0015 + 0.001
+  expect_all_but_perfect(table_for(bout, :west), table_for(bout, :east))
+}
+
+test "so is the mix for a last exchange that's slow to learn" {
+  bout = replayed(
+    cut(3, 8, 1),
+    cut(5, 5, 2),
+    "E3/A1 C1/E1 A3/C1 B1/A3 A1/E2 C1/A2 C2/D3 A2/D2 E2/E1 C2/B2 C2/A2 E3/A1 D2/C2 E1/C2",
+  )
+  expect_all_but_perfect(table_for(bout, :west), table_for(bout, :east))
 }
 
 test "the hat is that mix, to within a ticket" (west: Stance, east: Stance, script: List<Taps>) {
