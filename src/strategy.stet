@@ -5,7 +5,12 @@
 // 15 shares to whole tickets misplaces fewer than 4 of them.
 pub const ticket_count = 1000
 
-const rehearsals = 4000
+// Most tables need only one batch of rehearsals. The slowest that a search found needed seven.
+const batch_size = 4000
+const max_batches = 50
+
+// How far a mix may fall short of the best, as a share of the gap between the table's extremes.
+const tolerance = 0.0005
 
 pub spec fn is_table(rows: [List<Int>]) -> Bool {
   rows.size > 0 and every row in rows { row.size == rows[0].size }
@@ -68,25 +73,95 @@ fn undominated(rows: [List<Int>]) -> List<Int> {
 // A player who learns by "regret matching plus": it plays each choice in proportion to how much it
 // wishes it had played it so far. When two of them take turns, their average play nears the best
 // mix.
-type Learner { regrets: List<F64>, chances: List<F64> }
-  claim @regrets.size == @chances.size
+type Learner { regrets: List<F64>, chances: List<F64>, weights: List<F64> }
+  claim @regrets.size == @chances.size == @weights.size
 
 fn Learner.new(choices: Size) -> Learner {
-  Learner { regrets: List.filled(choices, 0.0), chances: List.filled(choices, 1.0 / F64(choices)) }
+  Learner {
+    regrets: List.filled(choices, 0.0),
+    chances: List.filled(choices, 1.0 / F64(choices)),
+    weights: List.filled(choices, 0.0),
+  }
 }
 
-fn Learner.expected(self, payoff: fn(Int) -> F64) -> F64 {
+fn weighted_sum(weights: [F64], payoff: fn(Int) -> F64) -> F64 {
   var total = 0.0
-  for choice, chance in @chances { total += chance * payoff(choice) }
+  for choice, weight in weights { total += weight * payoff(choice) }
   total
 }
 
-fn Learner.learn(edit self, payoff: fn(Int) -> F64) {
+// What it expects from the way that it plays now.
+fn Learner.expected(self, payoff: fn(Int) -> F64) -> F64 { weighted_sum(@chances, payoff) }
+
+// What it expects from its average play.
+fn Learner.average(self, payoff: fn(Int) -> F64) -> F64 {
+  weighted_sum(@weights, payoff) / @weights.sum()
+}
+
+fn Learner.learn(edit self, round: Int, payoff: fn(Int) -> F64) {
   earned = @expected(payoff)
   for choice, edit regret in @regrets { regret = max(regret + payoff(choice) - earned, 0.0) }
 
   total = @regrets.sum()
   if total > 0.0 { @chances = @regrets.map(regret => regret / total) }
+
+  // Later rounds are better played, so they count for more.
+  for choice, edit weight in @weights { weight += @chances[choice] * F64(round) }
+}
+
+type Rehearsal { us: Learner, them: Learner, batches: Int = 0 }
+
+spec fn Rehearsal.fits(self, rows: [List<Int>]) -> Bool {
+  is_table(rows) and @us.weights.size == rows.size and @them.weights.size == rows[0].size
+}
+
+fn Rehearsal.play_batch(edit self, rows: [List<Int>]) {
+  proved require @fits(rows) and 0 <= @batches < max_batches
+  claim never panics
+  claim @fits(rows) and @batches == old @batches + 1
+
+  for done in 0..batch_size {
+    round = @batches * batch_size + done + 1
+    @us.learn(round, row => @them.expected(reply => F64(rows[row][reply])))
+    @them.learn(round, reply => -@us.expected(row => F64(rows[row][reply])))
+  }
+
+  @batches += 1
+}
+
+// No mix can be sure of more than our best row earns against their average play. So ours is near
+// the best if it earns nearly that much against every reply.
+fn Rehearsal.is_near_best(self, rows: [List<Int>]) -> Bool {
+  proved require @fits(rows)
+  claim never panics
+
+  var lowest = F64.infinity(), highest = -F64.infinity(), possible = -F64.infinity()
+  for row in rows {
+    possible = max(possible, @them.average(reply => F64(row[reply])))
+    for payoff in row {
+      lowest = min(lowest, F64(payoff))
+      highest = max(highest, F64(payoff))
+    }
+  }
+
+  // A table whose payoffs are all the same still needs room for floating-point error.
+  needed = possible - tolerance * max(highest - lowest, 1.0)
+  for reply in 0..rows[0].size {
+    if not (@us.average(row => F64(rows[row][reply])) >= needed) { return false }
+  }
+
+  true
+}
+
+fn rehearse(rows: [List<Int>]) -> Rehearsal {
+  proved require is_table(rows)
+  claim never panics
+  claim result.fits(rows)
+  claim result.batches == max_batches or result.is_near_best(rows)
+
+  var rehearsal = Rehearsal { us: Learner(rows.size), them: Learner(rows[0].size) }
+  rehearsal.play_batch(rows)
+  rehearsal
 }
 
 // Returns a weight for each row, in about the proportions that make our worst case best.
@@ -95,17 +170,7 @@ fn balanced_weights(rows: [List<Int>]) -> List<F64> {
   claim never panics
   claim result.size == rows.size
 
-  var us = Learner(rows.size), them = Learner(rows[0].size)
-  var weights = List.filled(rows.size, 0.0)
-  for round in 1..=rehearsals {
-    us.learn(row => them.expected(reply => F64(rows[row][reply])))
-    them.learn(reply => -us.expected(row => F64(rows[row][reply])))
-
-    // Later rounds are better played, so they count for more.
-    for row, chance in us.chances { weights[row] += chance * F64(round) }
-  }
-
-  weights
+  rehearse(rows).us.weights
 }
 
 // Deals out the tickets, each to the index that's furthest short of its share.
