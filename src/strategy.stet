@@ -160,7 +160,13 @@ fn rehearse(rows: [List<Int>]) -> Rehearsal {
   claim result.batches == max_batches or result.is_near_best(rows)
 
   var rehearsal = Rehearsal { us: Learner(rows.size), them: Learner(rows[0].size) }
-  rehearsal.play_batch(rows)
+  for done in 0..max_batches {
+    invariant rehearsal.fits(rows) and rehearsal.batches == done
+
+    rehearsal.play_batch(rows)
+    if rehearsal.is_near_best(rows) { break }
+  }
+
   rehearsal
 }
 
