@@ -12,6 +12,11 @@ test "the showdown gives both taps, and the hat that the computer's came from" {
     == ["You tap D2. The computer taps E1.", "Its odds were B3 60.0%, A2 20.0%, E1 20.0%."]
 }
 
+test "taps with equal odds are listed in mirrored order from the other side" {
+  from_west = odds([tap("B2"), tap("E3")])
+  expect odds([tap("D2"), tap("A3")]) == from_west.replace("B2", "D2").replace("E3", "A3")
+}
+
 test "the printed odds read back as the hat" (hat: [Tap; 1000]) {
   var read_back = List<Tap>()
   for entry in odds(hat).split_text(", ") {
