@@ -25,3 +25,18 @@ pub fn replayed(west: Stance, east: Stance, moves: Str) -> Bout {
   for move in moves.words() { bout = bout.after(pair(move[..2], move[3..])) }
   bout
 }
+
+table reflection(ink: u8) -> u8 {
+  '/'  => '\\'
+  '\\' => '/'
+  'A'  => 'E'
+  'B'  => 'D'
+  'D'  => 'B'
+  'E'  => 'A'
+  else => ink
+}
+
+// A line of a picture, as it should look with the sides swapped.
+pub fn reflected(line: Str) -> Text {
+  line.pad_end(79).bytes.reversed().map(ink => reflection(ink)).trim_end().utf8_lossy()
+}

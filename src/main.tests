@@ -1,10 +1,10 @@
 // These tests run the real main on a simulated machine.
 import server/scenarios { run_command, start_command, wait }
 import ./computer
-import ./helpers { tap }
+import ./helpers { reflected, tap }
 import ./rivals { Rival }
 import ./stance { Stance, cut }
-import ./taps { Tap }
+import ./taps { Tap, all_taps }
 
 fn with_game(scene: fn()) { scenarios.run(main, autostart: false, scene) }
 
@@ -87,8 +87,7 @@ fn compare_with_model(seed: Int, you: Side, cuts: [Stance], script: [Tap]) -> Li
   session.ask_for_cut()
   session.lines.push("Goodbye.")
   output = transcript("--seed {seed} --side {you.name}", session.typed.join("\n"))
-  (_, some(after_help)) = output.cut_text("help or quit.\n") else panic("there was no help")
-  expect after_help.lines().map(line => copy line) == session.lines
+  expect after_help(output).lines().map(line => copy line) == session.lines
   verdicts
 }
 
@@ -167,17 +166,45 @@ test "without a seed, the computer's luck differs from game to game" with scenar
   })
 }
 
-test "a game from the east mirrors one from the west" (seed: u8, script: [Tap; 3]) with scenarios {
+fn mirrored_word(word: Str) -> Text {
+  for each_tap in all_taps {
+    if word.strip_prefix(each_tap.label()) is some(rest) {
+      return each_tap.mirrored().label() + rest
+    }
+  }
+
+  if word.starts_with("west") { word.replace("west", "east") } else { word.replace("east", "west") }
+}
+
+fn mirrored_line(line: Str) -> Text {
+  is_picture = line == line.upper_ascii()
+  if is_picture {
+    reflected(line)
+  } else {
+    line.split(' ').map(word => mirrored_word(word)).join(" ")
+  }
+}
+
+fn after_help(output: Str) -> Str {
+  output.cut_text("help or quit.\n").1 else panic("there was no help")
+}
+
+test "every line of a game from the east mirrors one from the west" (
+  seed: u8,
+  yours: Stance,
+  script: [Tap; 3],
+) with scenarios {
+  typed = "{yours.height} {yours.feet} {yours.arms}"
   from_west = script.map(tap => tap.label()).join("\n")
   from_east = script.map(tap => tap.mirrored().label()).join("\n")
-  results: List<Str> = ["You: ", "Computer: ", "r wrestler", "'s wrestler", "Score"]
   with_game(() => {
-    west = transcript("--seed {seed}", "5 3 4\n{from_west}")
-    east = transcript("--seed {seed} --side east", "5 3 4\n{from_east}")
-    flipped =
-      east.replace("mm west", "mm WEST").replace("mm east", "mm west").replace("WEST", "east")
-    expect lines_with(flipped, results) == lines_with(west, results)
-    expect lines_with(west, results).size >= 4
+    west = transcript("--seed {seed}", "{typed}\n{from_west}")
+    east = transcript("--seed {seed} --side east", "{typed}\n{from_east}")
+    expect west.contains("Its odds were")
+      and after_help(east).lines().size == after_help(west).lines().size
+    for index, line in after_help(west).lines() {
+      expect after_help(east).lines()[index] == mirrored_line(line)
+    }
   })
 }
 

@@ -1,16 +1,6 @@
-import ./helpers { pair }
+import ./helpers { pair, reflected }
 import ./stance { Stance, cut }
 import ./taps { Taps }
-
-table reflection(ink: u8) -> u8 {
-  '/'  => '\\'
-  '\\' => '/'
-  else => ink
-}
-
-fn reflected(line: Str) -> Text {
-  line.pad_end(width).bytes.reversed().map(ink => reflection(ink)).trim_end().utf8_lossy()
-}
 
 test "a mirrored ring is drawn mirrored" (west: Stance, east: Stance, script: List<Taps>) {
   var ring = Ring(west, east)
