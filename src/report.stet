@@ -4,7 +4,7 @@ import ./figure { Fall }
 import ./ring { Ring }
 import ./rivals { Pick }
 import ./stance { Stance }
-import ./taps { Side, Tap, all_taps }
+import ./taps { Side, Tap }
 import ./units { degree, mm }
 
 // Prints the size of a length or an angle. It rounds up, so that what's past a limit looks past it.
@@ -61,7 +61,8 @@ pub fn state(ring: Ring, you: Side) -> List<Text> {
 
 data Share { tap: Tap, tickets: Int }
 
-// The taps that are in the hat, with the likeliest first.
+// The taps that are in the hat, with the likeliest first. Ties keep the hat's order, which is
+// mirrored on the other side.
 fn shares(hat: [Tap]) -> List<Share> {
   claim every share in result {
     share.tickets > 0 and share.tickets == hat.count(ticket => ticket == share.tap)
@@ -69,9 +70,9 @@ fn shares(hat: [Tap]) -> List<Share> {
 
   claim every tap in hat { result.any(share => share.tap == tap) }
 
-  all_taps
+  Set.of(hat)
+    .keys()
     .map(tap => Share { tap, tickets: hat.count(ticket => ticket == tap) })
-    .filter(share => share.tickets > 0)
     .sorted_by(share => -share.tickets)
 }
 

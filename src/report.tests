@@ -9,7 +9,7 @@ expect odds([tap("C1"), tap("A2"), tap("C1"), tap("C1")]) == "C1 75.0%, A2 25.0%
 test "the showdown gives both taps, and the hat that the computer's came from" {
   pick = Pick { tap: tap("E1"), hat: [tap("B3"), tap("E1"), tap("B3"), tap("A2"), tap("B3")] }
   expect showdown(tap("D2"), pick)
-    == ["You tap D2. The computer taps E1.", "Its odds were B3 60.0%, A2 20.0%, E1 20.0%."]
+    == ["You tap D2. The computer taps E1.", "Its odds were B3 60.0%, E1 20.0%, A2 20.0%."]
 }
 
 test "taps with equal odds are listed in mirrored order from the other side" {
