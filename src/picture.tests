@@ -1,4 +1,4 @@
-import ./helpers { pair, reflected }
+import ./helpers { pair, reflected, replayed }
 import ./stance { Stance, cut }
 import ./taps { Taps }
 
@@ -38,4 +38,20 @@ test "a wrestler who steps out is drawn standing" {
   lines = wrestlers(ring, :west)
   expect ring.fall(:east) == :out_of_ring
   expect lines[0].contains("O") and not lines.any(line => line.contains("~"))
+}
+
+// The heads are all that tells the two wrestlers apart.
+fn shows_both_heads(ring: Ring, you: Side) -> Bool {
+  picture = wrestlers(ring, you).join("")
+  picture.count("@") == 1 and picture.count("O") == 1
+}
+
+test "a tall wrestler who topples at the edge keeps his head" {
+  ring = replayed(cut(9, 1, 2), cut(5, 2, 5), "D1/E3 D3/A1 E3/D3").ring
+  expect ring.fall(:west) == :on_back and shows_both_heads(ring, :west)
+}
+
+test "a wrestler who falls at his opponent's feet keeps his head" {
+  ring = replayed(cut(5, 5, 1), cut(5, 5, 2), "A3/D2 A1/D3 C1/D3").ring
+  expect ring.fall(:east) == :on_face and shows_both_heads(ring, :west)
 }
