@@ -1,6 +1,9 @@
+import random
+import ./bout { Bout }
 import ./helpers { pair, reflected, replayed }
+import ./rivals { Rival }
 import ./stance { Stance, cut }
-import ./taps { Taps }
+import ./taps { Taps, all_taps }
 
 test "a mirrored ring is drawn mirrored" (west: Stance, east: Stance, script: List<Taps>) {
   var ring = Ring(west, east)
@@ -44,6 +47,23 @@ test "a wrestler who steps out is drawn standing" {
 fn shows_both_heads(ring: Ring, you: Side) -> Bool {
   picture = wrestlers(ring, you).join("")
   picture.count("@") == 1 and picture.count("O") == 1
+}
+
+test "both heads are drawn, however a bout goes" (yours: Stance, rival: Rival, seed: u32) {
+  var rng = random.new(seed), bout = Bout(yours, rival.stance())
+  loop {
+    // Who makes which tap makes no difference, so half of the pairs cover them all.
+    var going_on = List<Bout>()
+    for index, west in all_taps {
+      for east in all_taps[index..] {
+        next = bout.after(Taps { west, east })
+        expect shows_both_heads(next.ring, :west)
+        if not next.is_over() { going_on.push(next) }
+      }
+    }
+
+    bout = rng.choice(going_on) else return
+  }
 }
 
 test "a tall wrestler who topples at the edge keeps his head" {
