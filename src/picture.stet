@@ -10,20 +10,19 @@ const center_column = 39
 const width = 2 * center_column + 1
 const box_radius = 85 * mm
 
-// Positions round away from the center, so a mirrored ring gives a mirrored picture.
+// Positions round away from the center, so a mirrored ring gives a mirrored picture. Whatever
+// would hang past the side of the picture is drawn at its edge.
 fn column(position: Int) -> Int {
-  center_column + position.sign() * ((position.abs() + cell_width / 2) / cell_width)
+  center_column
+    + position.sign() * min((position.abs() + cell_width / 2) / cell_width, center_column)
 }
 
 // The rows go from the bottom up.
 type Canvas { rows: List<List<u8>> = [] }
 
-// Whatever hangs past the side of the picture is left out.
 fn Canvas.line(edit self, row: Int, from: Int, to: Int, ink: u8) {
   @rows.grow_to(row + 1, List.filled(width, u8(' ')))
-  for at in column(min(from, to))..=column(max(from, to)) {
-    if 0 <= at < width { @rows[row][at] = ink }
-  }
+  for at in column(min(from, to))..=column(max(from, to)) { @rows[row][at] = ink }
 }
 
 fn Canvas.dot(edit self, row: Int, position: Int, ink: u8) { @line(row, position, position, ink) }
@@ -47,26 +46,35 @@ fn Canvas.draw_arms(edit self, ring: Ring, side: Side) {
   @line(row, chest, chest + side.facing * gap.clamp(0, figure.stance.reach()), '-')
 }
 
-fn Canvas.draw_standing(edit self, ring: Ring, side: Side, head: u8) {
+fn Canvas.draw_standing(edit self, ring: Ring, side: Side) {
   figure = ring.figure(side)
   feet = ring.position(side)
   @line(0, feet - figure.stance.half_base(), feet + figure.stance.half_base(), '_')
 
   slope = body_position(ring, side, 1) - feet
   ink: u8 = if slope.abs() < cell_width / 2 { '|' } else if slope > 0 { '/' } else { '\\' }
-  top = shoulder_row(figure)
-  for row in 0..top { @dot(row, body_position(ring, side, row), ink) }
-  @dot(top, body_position(ring, side, top), head)
+  for row in 0..shoulder_row(figure) { @dot(row, body_position(ring, side, row), ink) }
 }
 
-// A fallen wrestler is crumpled to half his length, to keep his head in the picture.
-fn Canvas.draw_lying(edit self, ring: Ring, side: Side, head: u8) {
+// A fallen wrestler is crumpled to half his length, so that he seldom reaches the picture's edge.
+fn lying_head_position(ring: Ring, side: Side) -> Int {
   figure = ring.figure(side)
+  ring.position(side) + side.facing * figure.lean.sign() * figure.stance.shoulder_height() / 2
+}
+
+fn Canvas.draw_lying(edit self, ring: Ring, side: Side) {
   feet = ring.position(side)
-  top = feet + side.facing * figure.lean.sign() * figure.stance.shoulder_height() / 2
-  @line(0, feet, top, '~')
+  @line(0, feet, lying_head_position(ring, side), '~')
   @dot(0, feet, '|')
-  @dot(0, top, head)
+}
+
+fn Canvas.draw_head(edit self, ring: Ring, side: Side, ink: u8) {
+  if is_lying(ring, side) {
+    @dot(0, lying_head_position(ring, side), ink)
+  } else {
+    top = shoulder_row(ring.figure(side))
+    @dot(top, body_position(ring, side, top), ink)
+  }
 }
 
 fn wrestlers(ring: Ring, you: Side) -> List<Text> {
@@ -76,14 +84,16 @@ fn wrestlers(ring: Ring, you: Side) -> List<Text> {
   }
 
   for side in [you.other(), you] {
-    head: u8 = if side == you { '@' } else { 'O' }
     if is_lying(ring, side) {
-      canvas.draw_lying(ring, side, head)
+      canvas.draw_lying(ring, side)
     } else {
-      canvas.draw_standing(ring, side, head)
+      canvas.draw_standing(ring, side)
     }
   }
 
+  // The heads go last, so that no body hides one.
+  canvas.draw_head(ring, you.other(), 'O')
+  canvas.draw_head(ring, you, '@')
   canvas.lines()
 }
 
