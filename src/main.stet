@@ -3,6 +3,7 @@ import cli
 import io
 import random { Rng }
 import ./bout { Bout, Verdict }
+import ./computer
 import ./picture
 import ./prompts { Quit, ask_stance, ask_tap }
 import ./report
@@ -17,10 +18,14 @@ data Options {
 
 Options is cli.Cli { side as "--side" }
 
-// No other code can look ahead at the computer's tap, or at yours.
+// No other code can work out the computer's hat, make a draw or read what you type.
+claim never uses computer.plan except [pick_tap]
 claim never uses pick_tap except [play_exchange]
+claim never uses pick_rival except [start_bout]
 claim never uses Rng.below except [pick_rival, pick_tap]
+claim never uses Rng.next except [pick_rival, pick_tap]
 claim never uses Stdin except [ask_stance, ask_tap]
+claim never uses ask_stance except [start_bout]
 claim never uses ask_tap except [play_exchange]
 
 fn print_lines(lines: [Text]) {
@@ -37,7 +42,9 @@ fn show(bout: Bout, you: Side) {
 }
 
 fn start_bout(you: Side, edit rng: Rng) -> Bout {
+  // Neither of you gets a second choice.
   claim before pick_rival(_) { ask_stance never called }
+  claim pick_rival.calls.size <= 1 and ask_stance.calls.size <= 1
 
   // You fight with the wrestler that you cut, and the computer with the one that it drew.
   claim if succeeds {
@@ -71,6 +78,9 @@ fn play_exchange(bout: Bout, you: Side, edit rng: Rng) -> Bout {
       and last ask_tap returned typed
       and result == bout.after(Taps.of(you, typed, picked.tap))
   }
+
+  // Neither of you gets a second choice, so you can't change your tap once you've seen its.
+  claim pick_tap.calls.size <= 1 and ask_tap.calls.size <= 1
 
   // Nothing is printed until you've tapped but the question, which is never given the pick.
   claim never uses Log
