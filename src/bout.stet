@@ -34,17 +34,19 @@ spec fn Bout.advance(self, side: Side) -> Int {
 
 // Returns none while the bout goes on.
 pub fn Bout.verdict(self) -> Verdict? {
+  spec both_stand = @ring.fall(:west) is none and @ring.fall(:east) is none
+
   // A wrestler who is down never wins, and one who is left standing alone always does.
   claim if result is some(:won_by(side)) { @ring.fall(side) is none }
   claim every side: Side {
-    if @is_down(side.other()) and not @is_down(side) { result == :won_by(side) }
+    if @ring.fall(side.other()) is not none and @ring.fall(side) is none { result == :won_by(side) }
   }
 
-  claim (result is none) == (@exchanges < 15 and not @is_down(:west) and not @is_down(:east))
+  claim (result is none) == (@exchanges < 15 and both_stand)
 
   // Two falls are a draw. With none, the judges favor whoever has advanced further, if either has.
-  claim if @is_down(:west) and @is_down(:east) { result == :drawn }
-  claim if @exchanges == 15 and not @is_down(:west) and not @is_down(:east) {
+  claim if @ring.fall(:west) is not none and @ring.fall(:east) is not none { result == :drawn }
+  claim if @exchanges == 15 and both_stand {
     (result == :won_by(:west)) == (@advance(:west) > @advance(:east))
       and (result == :won_by(:east)) == (@advance(:east) > @advance(:west))
       and (result == :drawn) == (@advance(:west) == @advance(:east))
@@ -64,7 +66,11 @@ fn Bout.judges_decision(self) -> Verdict {
   if lead > 0 { :won_by(:west) } else if lead < 0 { :won_by(:east) } else { :drawn }
 }
 
-pub fn Bout.is_over(self) -> Bool { @verdict() is not none }
+pub fn Bout.is_over(self) -> Bool {
+  claim result == (@exchanges == 15 or any side: Side { @ring.fall(side) is not none })
+
+  @verdict() is not none
+}
 
 pub fn Bout.after(self, taps: Taps) -> Bout {
   require not @is_over()

@@ -85,6 +85,9 @@ spec fn leads_to_win(bout: Bout, side: Side, own: Tap, reply: Tap, winner: Side)
 fn payoff(bout: Bout, side: Side, own: Tap, reply: Tap) -> Int {
   require not bout.is_over()
   claim never panics
+
+  // What's proved of `worth` has to hold of the table that the taps are compared by.
+  claim result == worth(bout.after(Taps.of(side, own, reply)), side)
   claim -win <= result <= win
   claim (result == win) == leads_to_win(bout, side, own, reply, winner: side)
   claim (result == -win) == leads_to_win(bout, side, own, reply, winner: side.other())
