@@ -188,11 +188,8 @@ proof fn payoff_mirrors(bout: Bout, side: Side, own: Tap, reply: Tap) {
     == payoff(bout, side, own, reply)
 
   taps = Taps.of(side, own, reply)
-  prove Taps.of(side.other(), own.mirrored(), reply.mirrored()) == taps.mirrored()
   exchange_mirrors(bout, taps)
-  verdict_mirrors(bout)
   worth_mirrors(bout.after(taps), side)
-  prove payoff(bout, side, own, reply) == worth(bout.after(taps), side)
 }
 
 proof fn table_mirrors(bout: Bout, side: Side) {
