@@ -225,6 +225,21 @@ test "help is printed at the start, and whenever it's asked for" with scenarios 
   })
 }
 
+test "each help says how a bout is won, between its first line and the cut" with scenarios {
+  opening = [
+    "Make the other wrestler fall over, or push his heel out of the ring.",
+    "  The first one down loses, even if the other is leaning on him.",
+    "  If both go down at once, it's a draw.",
+    "  If both are standing after 15 exchanges, the judges pick the one whose feet",
+    "  have advanced further. Lean doesn't count, and an exact tie is a draw.",
+    "Cut:",
+  ]
+
+  with_game(() => {
+    expect transcript("", "help\n4 4 4\nhelp\n").count(opening.join("\n")) == 3
+  })
+}
+
 test "quit, or the end of the input, ends the game at any question" with scenarios {
   input = each("", "quit\n4 4 4\nb2\n", "4 4 4\n", "4 4 4\nQ\nb2\n")
   with_game(() => {

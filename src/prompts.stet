@@ -11,6 +11,10 @@ pub data Quit {}
 
 const help = """
   Make the other wrestler fall over, or push his heel out of the ring.
+    The first one down loses, even if the other is leaning on him.
+    If both go down at once, it's a draw.
+    If both are standing after {max_exchanges} exchanges, the judges pick the one whose feet
+    have advanced further. Lean doesn't count, and an exact tie is a draw.
   Cut: share your paper among height, feet and arms, as in 4 4 4.
     Height hops forward faster and pushes harder, but tilts more.
     Wide feet are harder to tip or push back, but slower to advance.

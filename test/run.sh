@@ -16,7 +16,7 @@ test "$(grep -c '^Score:' out)" = 220
 wins=$(grep -c 'You win!' out)
 losses=$(grep -c 'The computer wins' out)
 grep -q "^Score: you $wins, computer $losses\." out
-for event in 'on his face' 'over backward' 'steps out' 'leaning on his opponent' 'the judges'; do
+for event in 'on his face' 'over backward' 'steps out' 'leaning on his opponent' '^Time is up'; do
   grep -q "$event" out || { echo "no bout had: $event"; exit 1; }
 done
 
