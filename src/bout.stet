@@ -60,9 +60,14 @@ pub fn Bout.verdict(self) -> Verdict? {
   }
 }
 
+// What the judges measure: how much further this side has advanced than the other.
+pub fn Bout.lead(self, side: Side) -> Int {
+  @ring.figure(side).ground - @ring.figure(side.other()).ground
+}
+
 // The judges favor whoever has advanced further.
 fn Bout.judges_decision(self) -> Verdict {
-  lead = @ring.west.ground - @ring.east.ground
+  lead = @lead(:west)
   if lead > 0 { :won_by(:west) } else if lead < 0 { :won_by(:east) } else { :drawn }
 }
 

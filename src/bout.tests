@@ -1,11 +1,5 @@
-import ./helpers { pair }
+import ./helpers { pair, repeated }
 import ./stance { cut }
-
-fn repeated(west: Stance, east: Stance, taps: Taps) -> Bout {
-  var bout = Bout(west, east)
-  while not bout.is_over() { bout = bout.after(taps) }
-  bout
-}
 
 test "a bout never starts already over" (west: Stance, east: Stance) {
   expect not Bout(west, east).is_over()

@@ -19,6 +19,13 @@ pub fn played(west: Stance, east: Stance, script: [Taps]) -> Bout {
   bout
 }
 
+// Plays the same exchange until the bout is over.
+pub fn repeated(west: Stance, east: Stance, taps: Taps) -> Bout {
+  var bout = Bout(west, east)
+  while not bout.is_over() { bout = bout.after(taps) }
+  bout
+}
+
 // Plays exchanges that are written as west's tap and then east's, as in "A1/E2 C3/C3".
 pub fn replayed(west: Stance, east: Stance, moves: Str) -> Bout {
   var bout = Bout(west, east)

@@ -110,6 +110,67 @@ test "a session with a win, a loss and a draw is scored" with scenarios {
   })
 }
 
+// The lines of a game's only bout, from its last exchange's question to just before the score.
+fn last_exchange(arguments: Str, yours: Str, script: Str) -> List<Text> {
+  typed = script.words().list()
+  output = transcript(arguments, "{yours}\n{typed.join("\n")}\n")
+  (_, some(rest)) = output.cut_text("Exchange {typed.size} of 15") else panic("it ended early")
+  (lines, some(_)) = rest.cut_text("Score:") else panic("it didn't end")
+  lines.lines().map(line => copy line)
+}
+
+const time_is_up = "Time is up, and the judges measure who has advanced further:"
+
+test "the judges' line gives your margin, in the same words from either side" with scenarios {
+  (arguments, script) = each(
+    ("--seed 1", "A1 B1 A1 B2 D1 B2 D1 A2 A1 B2 A1 B2 B2 A1 B2"),
+    ("--seed 1 --side east", "E1 D1 E1 D2 B1 D2 B1 E2 E1 D2 E1 D2 D2 E1 D2"),
+  )
+
+  with_game(() => {
+    lines = last_exchange(arguments, "2 5 5", script)
+    expect lines.last() == "{time_is_up} you, by 18.563 mm. You win!"
+  })
+}
+
+test "the judges' line shows a lead that's too small to see in the positions" with scenarios {
+  with_game(() => {
+    lines = last_exchange("--seed 2544", "3 5 4", "B1 B1 A2 A1 A2 A1 A2 A1 A2 B1 B1 B1 B1 A1 A1")
+    expect lines.any(line => line.starts_with("You:      24.9 mm west, 39.2 mm from"))
+    expect lines.any(line => line.starts_with("Computer: 24.9 mm east, 39.2 mm from"))
+    expect lines.last() == "{time_is_up} the computer, by 0.028 mm. The computer wins."
+  })
+}
+
+test "the judges measure the advance, and not the room behind the heel" with scenarios {
+  with_game(() => {
+    lines = last_exchange("--seed 5", "1 5 6", "B1 A1 B2 C1 A1 A2 A1 B1 B2 C1 B2 A1 A2 A1 A2")
+    expect lines.any(line => line.starts_with("You:") and line.contains("32.8 mm from the edge"))
+    expect lines.any(
+      line => line.starts_with("Computer:") and line.contains("34.8 mm from the edge")
+    )
+    expect lines.last() == "{time_is_up} you, by 1.032 mm. You win!"
+  })
+}
+
+test "a fall in the 15th exchange has no judges' line" with scenarios {
+  with_game(() => {
+    lines = last_exchange("--seed 31", "4 4 4", "B2 A1 B2 A2 A1 A2 A1 A2 A2 A2 A1 A1 A2 A2 B2")
+    expect lines.last_items(3) == ["The computer's wrestler steps out of the ring!", "", "You win!"]
+  })
+}
+
+test "a wrestler who is leaning on one who goes down wins" with scenarios {
+  with_game(() => {
+    expect last_exchange("--seed 2706", "5 4 3", "B1 A1 A1 A1 A2 A1 C1").last_items(4) == [
+      "Your wrestler stays up only by leaning on his opponent.",
+      "The computer's wrestler steps out of the ring!",
+      "",
+      "You win!",
+    ]
+  })
+}
+
 test "you fight with the wrestler that you cut, from either side" with scenarios {
   (side, opposite) = each(("west", "east"), ("east", "west"))
   with_game(() => {

@@ -97,14 +97,26 @@ pub fn showdown(yours: Tap, pick: Pick) -> List<Text> {
   ]
 }
 
+// Prints a length in millimeters, with nothing rounded away.
+fn exact_length(length: Size) -> Text { "{length / mm}.{(length % mm).zero_pad(3)}" }
+
+fn who_is_ahead(bout: Bout, verdict: Verdict, you: Side) -> Text {
+  :won_by(winner) = verdict else return "neither"
+  name = if winner == you { "you" } else { "the computer" }
+  "{name}, by {exact_length(bout.lead(winner))} mm"
+}
+
 pub fn ending(bout: Bout, verdict: Verdict, you: Side) -> Text {
+  require bout.verdict() == verdict
+
   outcome = match verdict {
     :won_by(side) => if side == you { "You win!" } else { "The computer wins." }
     :drawn => "It's a draw."
   }
 
   if bout.is_down(:west) or bout.is_down(:east) { return outcome }
-  "Time is up, and the judges measure who has advanced further. {outcome}"
+  ahead = who_is_ahead(bout, verdict, you)
+  "Time is up, and the judges measure who has advanced further: {ahead}. {outcome}"
 }
 
 pub fn score(verdicts: [Verdict], you: Side) -> Text {

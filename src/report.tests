@@ -1,4 +1,4 @@
-import ./helpers { pair, tap }
+import ./helpers { pair, repeated, tap }
 import ./stance { cut }
 
 expect body(cut(5, 3, 4)) == "5 3 4: 55 mm tall, 12 mm feet, 40 mm arms, tips over past 17°."
@@ -71,12 +71,24 @@ test "each kind of trouble is reported" {
     == "The computer's wrestler steps out of the ring!"
 }
 
-test "the ending names the winner, and the judges if they decided" {
-  start = Bout(cut(4, 4, 4), cut(10, 1, 1))
-  toppled = start.after(pair("C3", "C3"))
+test "after a fall, the ending only names the winner" {
+  toppled = Bout(cut(4, 4, 4), cut(10, 1, 1)).after(pair("C3", "C3"))
   expect ending(toppled, :won_by(:west), you: :west) == "You win!"
   expect ending(toppled, :won_by(:west), you: :east) == "The computer wins."
   expect ending(toppled.mirrored(), :won_by(:east), you: :west) == "The computer wins."
-  expect ending(start, :drawn, you: :west)
-    == "Time is up, and the judges measure who has advanced further. It's a draw."
+}
+
+test "the judges find neither ahead in an exact tie" {
+  tied = repeated(cut(4, 4, 4), cut(4, 4, 4), pair("A1", "E1"))
+  expect ending(tied, :drawn, you: each(Side.all))
+    == "Time is up, and the judges measure who has advanced further: neither. It's a draw."
+}
+
+test exact_length {
+  1       => "0.001"
+  28      => "0.028"
+  999     => "0.999"
+  1000    => "1.000"
+  1030    => "1.030"
+  120_500 => "120.500"
 }
