@@ -25,7 +25,7 @@ pub spec fn Bout.stance(self, side: Side) -> Stance { @ring.figure(side).stance 
 pub fn Bout.is_down(self, side: Side) -> Bool { @ring.fall(side) is not none }
 
 // How far a wrestler's feet are from where they started, toward the opponent's end.
-spec fn Bout.advance(self, side: Side) -> Int {
+pub spec fn Bout.advance(self, side: Side) -> Int {
   match side {
     :west => @ring.position(:west) + 30 * mm
     :east => 30 * mm - @ring.position(:east)
@@ -62,6 +62,8 @@ pub fn Bout.verdict(self) -> Verdict? {
 
 // What the judges measure: how much further this side has advanced than the other.
 pub fn Bout.lead(self, side: Side) -> Int {
+  claim result == @advance(side) - @advance(side.other())
+
   @ring.figure(side).ground - @ring.figure(side.other()).ground
 }
 

@@ -124,6 +124,13 @@ fn play_bout(you: Side, edit rng: Rng) -> Verdict {
     last show(shown) returned _ and is_current(shown) and shown.verdict() == result
   }
 
+  // The last line of a bout is that position's ending, told from your side.
+  claim if succeeds {
+    last show(shown) returned _
+      and last Console.print(line) returned _
+      and line == report.ending(shown, result, you)
+  }
+
   var bout = start_bout(you, edit rng)
   loop {
     invariant is_current(bout) and play_exchange.calls.size == bout.exchanges

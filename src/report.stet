@@ -97,8 +97,23 @@ pub fn showdown(yours: Tap, pick: Pick) -> List<Text> {
   ]
 }
 
+// Whether the text is digits, a point and three more digits, and is worth this many thousandths.
+spec fn reads_as(text: [u8], thousandths: Int) -> Bool {
+  point = text.size - 4
+  point > 0
+    and text[point] == '.'
+    and text[..point].parse_digits(10) is some(whole)
+    and text[point + 1..].parse_digits(10) is some(fraction)
+    and 1000 * whole + fraction == thousandths
+}
+
 // Prints a length in millimeters, with nothing rounded away.
-fn exact_length(length: Size) -> Text { "{length / mm}.{(length % mm).zero_pad(3)}" }
+fn exact_length(length: Size) -> Text {
+  claim reads_as(result.bytes, length)
+  claim if length > 0 { result != "0.000" }
+
+  "{length / mm}.{(length % mm).zero_pad(3)}"
+}
 
 fn who_is_ahead(bout: Bout, verdict: Verdict, you: Side) -> Text {
   :won_by(winner) = verdict else return "neither"
@@ -106,8 +121,32 @@ fn who_is_ahead(bout: Bout, verdict: Verdict, you: Side) -> Text {
   "{name}, by {exact_length(bout.lead(winner))} mm"
 }
 
+const time_is_up = "Time is up, and the judges measure who has advanced further:"
+
 pub fn ending(bout: Bout, verdict: Verdict, you: Side) -> Text {
-  require bout.verdict() == verdict
+  proved require bout.verdict() == verdict
+  claim never panics
+  spec is_judged = every side: Side { bout.ring.fall(side) is none }
+  spec your_lead = bout.advance(you) - bout.advance(you.other())
+
+  // After a fall there's no judges' line.
+  claim if not is_judged {
+    (result == "You win!") == (verdict == :won_by(you))
+      and (result == "The computer wins.") == (verdict == :won_by(you.other()))
+      and (result == "It's a draw.") == (verdict == :drawn)
+  }
+
+  // The judges' line names as ahead the one who wins, and gives just what they measured.
+  claim if is_judged {
+    match verdict {
+      :won_by(winner) if winner == you =>
+        your_lead > 0 and result == "{time_is_up} you, by {exact_length(your_lead)} mm. You win!"
+      :won_by(_) => your_lead < 0
+        and result
+          == "{time_is_up} the computer, by {exact_length(-your_lead)} mm. The computer wins."
+      :drawn => your_lead == 0 and result == "{time_is_up} neither. It's a draw."
+    }
+  }
 
   outcome = match verdict {
     :won_by(side) => if side == you { "You win!" } else { "The computer wins." }
@@ -115,8 +154,13 @@ pub fn ending(bout: Bout, verdict: Verdict, you: Side) -> Text {
   }
 
   if bout.is_down(:west) or bout.is_down(:east) { return outcome }
-  ahead = who_is_ahead(bout, verdict, you)
-  "Time is up, and the judges measure who has advanced further: {ahead}. {outcome}"
+  "{time_is_up} {who_is_ahead(bout, verdict, you)}. {outcome}"
+}
+
+// Swapping the two sides leaves the ending word for word the same.
+pub proof fn ending_mirrors(bout: Bout, verdict: Verdict, swapped: Verdict, you: Side) {
+  require bout.verdict() == verdict, bout.mirrored().verdict() == swapped
+  claim ending(bout.mirrored(), swapped, you.other()) == ending(bout, verdict, you)
 }
 
 pub fn score(verdicts: [Verdict], you: Side) -> Text {
