@@ -1,5 +1,7 @@
-import ./bout { Bout }
+import ./bout { Bout, Verdict }
+import ./schedule { Pairing, pairings }
 import ./stance { Stance }
+import ./standings { Meeting }
 import ./taps { Tap, Taps, all_taps }
 
 pub fn tap(label: Str) -> Tap {
@@ -47,3 +49,21 @@ table reflection(ink: u8) -> u8 {
 pub fn reflected(line: Str) -> Text {
   line.pad_end(79).bytes.reversed().map(ink => reflection(ink)).trim_end().utf8_lossy()
 }
+
+// The bouts of a whole tournament. The lower number wins each, except those that are listed: "3>2"
+// says that 3 beat 2, and "2=3" that they drew.
+pub fn tournament_with(upsets: Str) -> List<Meeting> {
+  every_pairing().map(pairing => {
+    verdict: Verdict = if upsets.contains("{pairing.higher}>{pairing.lower}") {
+      :won_by(:east)
+    } else if upsets.contains("{pairing.lower}={pairing.higher}") {
+      :drawn
+    } else {
+      :won_by(:west)
+    }
+
+    Meeting(pairing, verdict, side_of_lower: :west)
+  })
+}
+
+pub fn every_pairing() -> List<Pairing> { [1, 2, 3, 4, 5, 6, 7].flat_map(day => pairings(day)) }
