@@ -1,9 +1,10 @@
 // The computer's two chance decisions: which wrestler to enter, and which tap to draw from its hat.
+// In a tournament it also plays its wrestlers against each other.
 import random { Rng }
 import ./bout { Bout }
 import ./computer
 import ./stance { Stance, cut }
-import ./taps { Side, Tap }
+import ./taps { Side, Tap, Taps }
 
 pub table Rival | title: Str     | height: Int | feet: Int | arms: Int {
   ox            | "the Ox"       | 4           | 4         | 4
@@ -36,4 +37,20 @@ pub fn pick_tap(bout: Bout, side: Side, edit rng: Rng) -> Pick uses nothing {
 
   hat = computer.plan(bout, side)
   Pick { tap: hat[rng.below(hat.size)], hat }
+}
+
+// Neither side is given the other's tap.
+fn spar(bout: Bout, edit rng: Rng) -> Bout {
+  require not bout.is_over()
+
+  west = pick_tap(bout, :west, edit rng)
+  east = pick_tap(bout, :east, edit rng)
+  bout.after(Taps { west: west.tap, east: east.tap })
+}
+
+// Plays both sides of a bout, and returns its last position.
+pub fn fight(west: Rival, east: Rival, edit rng: Rng) -> Bout uses nothing {
+  var bout = Bout(west.stance(), east.stance())
+  while not bout.is_over() { bout = spar(bout, edit rng) }
+  bout
 }

@@ -36,3 +36,19 @@ test "the computer beats a player who taps at random in most bouts" {
 
   expect wins >= 20
 }
+
+test "two rivals fight to the end, each drawing from its usual hat" (
+  seed: u8,
+  west: Rival,
+  east: Rival,
+) {
+  var model_rng = random.new(seed), bout = Bout(west.stance(), east.stance())
+  while not bout.is_over() {
+    from_west = computer.plan(bout, :west)[model_rng.below(1000)]
+    from_east = computer.plan(bout, :east)[model_rng.below(1000)]
+    bout = bout.after(Taps { west: from_west, east: from_east })
+  }
+
+  var rng = random.new(seed)
+  expect fight(west, east, edit rng) == bout
+}
