@@ -7,7 +7,8 @@ import ./computer
 import ./picture
 import ./prompts { Quit, ask_stance, ask_tap }
 import ./report
-import ./rivals { pick_rival, pick_tap }
+import ./rivals { Rival, pick_rival, pick_tap }
+import ./stance { Stance }
 import ./taps { Side, Taps }
 
 // A tapping duel between two paper wrestlers.
@@ -21,11 +22,11 @@ Options is cli.Cli { side as "--side" }
 // No other code can work out the computer's hat, make a draw or read what you type.
 claim never uses computer.plan except [pick_tap]
 claim never uses pick_tap except [play_exchange]
-claim never uses pick_rival except [start_bout]
+claim never uses pick_rival except [play_next]
 claim never uses Rng.below except [pick_rival, pick_tap]
 claim never uses Rng.next except [pick_rival, pick_tap]
 claim never uses Stdin except [ask_stance, ask_tap]
-claim never uses ask_stance except [start_bout]
+claim never uses ask_stance except [play_next]
 claim never uses ask_tap except [play_exchange]
 
 fn print_lines(lines: [Text]) {
@@ -41,23 +42,10 @@ fn show(bout: Bout, you: Side) {
   Console.print("")
 }
 
-fn start_bout(you: Side, edit rng: Rng) -> Bout {
-  // Neither of you gets a second choice.
-  claim before pick_rival(_) { ask_stance never called }
-  claim pick_rival.calls.size <= 1 and ask_stance.calls.size <= 1
+fn start_bout(you: Side, yours: Stance, rival: Rival) -> Bout {
+  claim result.stance(you) == yours and result.stance(you.other()) == rival.stance()
+  claim result.exchanges == 0 and not result.is_over()
 
-  // You fight with the wrestler that you cut, and the computer with the one that it drew.
-  claim if succeeds {
-    last ask_stance returned typed
-      and last pick_rival returned drawn
-      and result.stance(you) == typed
-      and result.stance(you.other()) == drawn.stance()
-  }
-
-  claim if succeeds { result.exchanges == 0 and not result.is_over() }
-
-  rival = pick_rival(edit rng)
-  yours = ask_stance()
   Console.print("You (@) take the {you.name} side, against {rival.title} (O).")
   Console.print("You cut {report.body(yours)}")
   Console.print("It cut  {report.body(rival.stance())}")
@@ -109,9 +97,12 @@ spec fn is_current(bout: Bout) -> Bool {
     or (play_exchange never called and last start_bout returned first and bout == first)
 }
 
-fn play_bout(you: Side, edit rng: Rng) -> Verdict {
+fn play_bout(you: Side, yours: Stance, rival: Rival, edit rng: Rng) -> Verdict {
   // You keep your side, and each exchange carries on from the position that you were just shown.
-  claim before start_bout(side, _) { side == you and start_bout never called }
+  claim before start_bout(side, cut, opponent) {
+    side == you and cut == yours and opponent == rival and start_bout never called
+  }
+
   claim before show(shown, side) { side == you and is_current(shown) }
   claim before play_exchange(from, side, _) {
     side == you and is_current(from) and last show(from) returned _
@@ -131,7 +122,7 @@ fn play_bout(you: Side, edit rng: Rng) -> Verdict {
       and line == report.ending(shown, result, you)
   }
 
-  var bout = start_bout(you, edit rng)
+  var bout = start_bout(you, yours, rival)
   loop {
     invariant is_current(bout) and play_exchange.calls.size == bout.exchanges
 
@@ -145,13 +136,30 @@ fn play_bout(you: Side, edit rng: Rng) -> Verdict {
   }
 }
 
+fn play_next(you: Side, edit rng: Rng) -> Verdict {
+  // Neither of you gets a second choice.
+  claim before pick_rival(_) { ask_stance never called }
+  claim pick_rival.calls.size <= 1 and ask_stance.calls.size <= 1
+
+  // You fight with the wrestler that you cut, and the computer with the one that it drew.
+  claim before play_bout(side, cut, opponent) {
+    last ask_stance returned typed
+      and last pick_rival returned drawn
+      and (side, cut, opponent) == (you, typed, drawn)
+  }
+
+  rival = pick_rival(edit rng)
+  yours = ask_stance()
+  play_bout(you, yours, rival, edit rng)
+}
+
 fn play(you: Side, edit rng: Rng) {
   Console.print("PAPER WRESTLERS ON A BOX")
   prompts.print_help()
   var verdicts = List<Verdict>()
   loop {
     Console.print("")
-    verdicts.push(play_bout(you, edit rng))
+    verdicts.push(play_next(you, edit rng))
     Console.print(report.score(verdicts, you))
   }
 }
