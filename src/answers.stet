@@ -20,6 +20,19 @@ pub fn parse_stance(line: Str) -> Stance {
   }
 }
 
+// What the player can start at the cut question.
+pub type Entry = single_bout(Stance) | tournament
+
+pub fn parse_entry(line: Str) -> Entry {
+  claim if succeeds and result is :single_bout(yours) {
+    last parse_stance returned typed and yours == typed
+  }
+
+  claim (succeeds and result is :tournament) == (line == "tournament")
+
+  if line == "tournament" { :tournament } else { :single_bout(parse_stance(line)) }
+}
+
 pub fn parse_tap(line: Str) -> Tap {
   typed = line.words().list().join("")
   for tap in all_taps {

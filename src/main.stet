@@ -1,14 +1,18 @@
-// Paper Wrestlers on a Box: plays bouts against the computer until the player quits.
+// Paper Wrestlers on a Box: plays bouts and tournaments against the computer until the player
+// quits.
 import cli
 import io
 import random { Rng }
 import ./bout { Bout, Verdict }
+import ./bulletin
 import ./computer
 import ./picture
-import ./prompts { Quit, ask_stance, ask_tap }
+import ./prompts { Quit, ask_entry, ask_stance, ask_tap, pause_before }
 import ./report
 import ./rivals { Rival, pick_rival, pick_tap }
+import ./schedule { Day, Pairing, last_day, pairings, player }
 import ./stance { Stance }
+import ./standings { Meeting }
 import ./taps { Side, Taps }
 
 // A tapping duel between two paper wrestlers.
@@ -21,12 +25,14 @@ Options is cli.Cli { side as "--side" }
 
 // No other code can work out the computer's hat, make a draw or read what you type.
 claim never uses computer.plan except [pick_tap]
-claim never uses pick_tap except [play_exchange]
+claim never uses pick_tap except [play_exchange, rivals.fight]
 claim never uses pick_rival except [play_next]
 claim never uses Rng.below except [pick_rival, pick_tap]
 claim never uses Rng.next except [pick_rival, pick_tap]
-claim never uses Stdin except [ask_stance, ask_tap]
-claim never uses ask_stance except [play_next]
+claim never uses Stdin except [ask_entry, ask_stance, ask_tap, pause_before]
+claim never uses ask_entry except [play_next]
+claim never uses ask_stance except [play_tournament]
+claim never uses pause_before except [play_tournament]
 claim never uses ask_tap except [play_exchange]
 
 fn print_lines(lines: [Text]) {
@@ -136,21 +142,61 @@ fn play_bout(you: Side, yours: Stance, rival: Rival, edit rng: Rng) -> Verdict {
   }
 }
 
-fn play_next(you: Side, edit rng: Rng) -> Verdict {
+fn play_meeting(pairing: Pairing, you: Side, yours: Stance, edit rng: Rng) -> Meeting {
+  opponent = schedule.rival(pairing.higher)
+  if pairing.lower == player {
+    return Meeting(pairing, play_bout(you, yours, opponent, edit rng), side_of_lower: you)
+  }
+
+  // Your side has no bearing on the rivals' sides, so swapping it can't change their results.
+  bout = rivals.fight(schedule.rival(pairing.lower), opponent, edit rng)
+  verdict = bout.verdict() else panic("the bout isn't over")
+  meeting = Meeting(pairing, verdict, side_of_lower: :west)
+  Console.print(bulletin.news(meeting, bout))
+  meeting
+}
+
+fn play_day(day: Day, you: Side, yours: Stance, edit meetings: List<Meeting>, edit rng: Rng) {
+  print_lines(["", bulletin.heading(day)])
+  for pairing in pairings(day) { meetings.push(play_meeting(pairing, you, yours, edit rng)) }
+
+  print_lines([""] + bulletin.league_table(meetings) + [""])
+}
+
+fn play_tournament(you: Side, edit rng: Rng) {
+  Console.print("A tournament begins. You'll keep one wrestler for all {last_day} days.")
+  yours = ask_stance()
+  var meetings = List<Meeting>()
+  for day in 1..=last_day {
+    if day > 1 { pause_before(day) }
+    play_day(day, you, yours, edit meetings, edit rng)
+  }
+
+  Console.print(bulletin.title(standings.champions(meetings)))
+}
+
+// Plays a single bout and returns its verdict, or plays a tournament and returns none.
+fn play_next(you: Side, edit rng: Rng) -> Verdict? {
   // Neither of you gets a second choice.
-  claim before pick_rival(_) { ask_stance never called }
-  claim pick_rival.calls.size <= 1 and ask_stance.calls.size <= 1
+  claim before pick_rival(_) { ask_entry never called }
+  claim pick_rival.calls.size <= 1 and ask_entry.calls.size <= 1
 
   // You fight with the wrestler that you cut, and the computer with the one that it drew.
   claim before play_bout(side, cut, opponent) {
-    last ask_stance returned typed
+    last ask_entry returned typed
       and last pick_rival returned drawn
-      and (side, cut, opponent) == (you, typed, drawn)
-  }
+      and (side, typed, opponent) == (you, :single_bout(cut), drawn)
+  } except [play_tournament]
 
+  // The rival is drawn before you answer, so he goes unused if you ask for a tournament.
   rival = pick_rival(edit rng)
-  yours = ask_stance()
-  play_bout(you, yours, rival, edit rng)
+  match ask_entry() {
+    :single_bout(yours) => play_bout(you, yours, rival, edit rng)
+    :tournament => {
+      play_tournament(you, edit rng)
+      none
+    }
+  }
 }
 
 fn play(you: Side, edit rng: Rng) {
@@ -159,8 +205,10 @@ fn play(you: Side, edit rng: Rng) {
   var verdicts = List<Verdict>()
   loop {
     Console.print("")
-    verdicts.push(play_next(you, edit rng))
-    Console.print(report.score(verdicts, you))
+    if play_next(you, edit rng) is some(verdict) {
+      verdicts.push(verdict)
+      Console.print(report.score(verdicts, you))
+    }
   }
 }
 

@@ -32,16 +32,20 @@ fn Session.show(edit self, bout: Bout) {
   @lines += [""] + picture.draw(bout.ring, @you) + report.state(bout.ring, @you) + [""]
 }
 
-fn Session.ask_for_cut(edit self) {
-  @lines += ["", "Cut a wrestler from 12 squares of paper. Height, feet and arms?"]
+const cut_prompt = "Cut a wrestler from 12 squares of paper. Height, feet and arms?"
+
+fn Session.ask_for_cut(edit self) { @lines += ["", cut_prompt] }
+
+fn Session.single_bout(edit self, yours: Stance, script: [Tap]) -> Verdict {
+  rival = Rival.all[@rng.below(6)]
+  @ask_for_cut()
+  @typed.push("{yours.height} {yours.feet} {yours.arms}")
+  @fight(yours, rival, script)
 }
 
 // Plays a bout to its end, making the taps in turn, over and over.
-fn Session.fight(edit self, yours: Stance, script: [Tap]) -> Verdict {
-  rival = Rival.all[@rng.below(6)]
+fn Session.fight(edit self, yours: Stance, rival: Rival, script: [Tap]) -> Verdict {
   its = cut(rival.height, rival.feet, rival.arms) catch _ { panic("the rival doesn't fit") }
-  @ask_for_cut()
-  @typed.push("{yours.height} {yours.feet} {yours.arms}")
   @lines.push("You (@) take the {@you.name} side, against {rival.title} (O).")
   @lines += ["You cut {report.body(yours)}", "It cut  {report.body(its)}"]
 
@@ -68,12 +72,58 @@ fn Session.fight(edit self, yours: Stance, script: [Tap]) -> Verdict {
   panic("the bout didn't end")
 }
 
+fn Session.meet(edit self, pairing: Pairing, yours: Stance, script: [Tap]) -> Meeting {
+  higher = Rival.all[pairing.higher - 2]
+  if pairing.lower == 1 { return Meeting(pairing, @fight(yours, higher, script), @you) }
+
+  bout = rivals.fight(Rival.all[pairing.lower - 2], higher, edit @rng)
+  meeting = Meeting(pairing, bout.verdict() else panic("the bout didn't end"), :west)
+  @lines.push(bulletin.news(meeting, bout))
+  meeting
+}
+
+fn Session.tournament(edit self, yours: Stance, script: [Tap]) {
+  _ = @rng.below(6)
+  @ask_for_cut()
+  @lines += ["A tournament begins. You'll keep one wrestler for all 7 days.", cut_prompt]
+  @typed += ["tournament", "{yours.height} {yours.feet} {yours.arms}"]
+
+  var meetings = List<Meeting>()
+  for day in 1..=7 {
+    @lines += ["", bulletin.heading(day)]
+    for lower in 1..=7 {
+      for higher in lower + 1..=7 {
+        if lower + higher == day + 1 or lower + higher == day + 8 {
+          meetings.push(@meet(Pairing { lower, higher }, yours, script))
+        }
+      }
+    }
+
+    @lines += [""] + bulletin.league_table(meetings) + [""]
+    if day < 7 {
+      @lines.push("Ready for day {day + 1}?")
+      @typed.push("")
+    }
+  }
+
+  @lines.push(bulletin.title(standings.champions(meetings)))
+}
+
+// Ends the session, and returns what the real program prints for it, having compared the two.
+fn Session.compare(edit self, seed: Int) -> Text {
+  @ask_for_cut()
+  @lines.push("Goodbye.")
+  output = transcript("--seed {seed} --side {@you.name}", @typed.join("\n"))
+  expect after_help(output).lines().map(line => copy line) == @lines
+  output
+}
+
 // Plays a bout with each cut, in both the model and the real program, and returns the verdicts.
 fn compare_with_model(seed: Int, you: Side, cuts: [Stance], script: [Tap]) -> List<Verdict> {
   var session = Session { you, rng: random.new(seed) }, verdicts = List<Verdict>()
   var wins = 0, losses = 0
   for yours in cuts {
-    verdict = session.fight(yours, script)
+    verdict = session.single_bout(yours, script)
     verdicts.push(verdict)
     if verdict is :won_by(winner) {
       if winner == you { wins += 1 } else { losses += 1 }
@@ -84,10 +134,7 @@ fn compare_with_model(seed: Int, you: Side, cuts: [Stance], script: [Tap]) -> Li
     )
   }
 
-  session.ask_for_cut()
-  session.lines.push("Goodbye.")
-  output = transcript("--seed {seed} --side {you.name}", session.typed.join("\n"))
-  expect after_help(output).lines().map(line => copy line) == session.lines
+  _ = session.compare(seed)
   verdicts
 }
 
@@ -311,4 +358,111 @@ test "quit, or the end of the input, ends the game at any question" with scenari
 
 test "a bad option exits with 2" with scenarios {
   with_game(() => { expect run_command("--side north").exit_code == 2 })
+}
+
+test "a tournament prints just what the model says" (
+  seed: u8,
+  you: Side,
+  yours: Stance,
+  script: [Tap; 3],
+) with scenarios {
+  set_time_limit(120s)
+  var session = Session { you, rng: random.new(seed) }
+  session.tournament(yours, script)
+  with_game(() => { _ = session.compare(seed) })
+}
+
+// Enough of one tap to finish a tournament. It answers the pauses too, and what's left over is
+// refused as cuts.
+fn whole_tournament(yours: Str, only_tap: Str) -> Text {
+  "tournament\n{yours}\n" + "{only_tap}\n".repeat(6 * 16)
+}
+
+fn day_of(output: Str, day: Int) -> Str {
+  (_, some(rest)) = output.cut_text("Day {day} of 7. ") else panic("there was no such day")
+  rest.cut_text("Ready for day").0
+}
+
+// The rivals that a line names, in alphabetical order.
+fn rivals_in(line: Str) -> Text {
+  Rival.all
+    .map(rival => rival.name)
+    .filter(name => line.lower_ascii().contains(name))
+    .sorted()
+    .join(" ")
+}
+
+// The numbers that follow each name in the text's last table: won, drawn, lost and points.
+fn table_counts(text: Str) -> List<List<Int>> {
+  lines = text.lines()
+  top = lines.find_last_where(line => line.starts_with("Rank")) else panic("there was no table")
+  lines[top + 1..top + 8].map(line => copy line.words().filter_map(word => word.to_int())[1..])
+}
+
+test "a tournament follows its schedule, and counts every bout" with scenarios {
+  set_time_limit(120s)
+  with_game(() => {
+    output = transcript("--seed 7", whole_tournament("4 4 4", "B2"))
+    expect lines_with(output, ["You (@)"]).map(line => rivals_in(line))
+      == ["ox", "crane", "pagoda", "mantis", "tortoise", "crab"]
+    expect day_of(output, 1).starts_with("You rest.\n")
+    expect lines_with(output, [" rests."]).map(line => rivals_in(line))
+      == ["mantis", "ox", "tortoise", "crane", "crab", "pagoda"]
+    expect lines_with(day_of(output, 1), [" beats ", " and the "]).map(line => rivals_in(line))
+      == ["crab ox", "crane tortoise", "mantis pagoda"]
+    before_table = day_of(output, 7).cut_text("\nRank").0
+    expect before_table.lines().last_items(2).map(line => rivals_in(line))
+      == ["ox tortoise", "crane mantis"]
+
+    counts = table_counts(output)
+    expect counts.all(row => row[..3].sum() == 6) and counts.sum(row => row[3]) == 42
+    expect lines_with(output, ["champion", "title is shared"]).size == 1
+  })
+}
+
+test "in a tournament the word is a mistake, and quitting crowns nobody" with scenarios {
+  ending = each("quit\nb2\n", "")
+  with_game(() => {
+    typed = "TOURNAMENT\ntournament\n9 9 9\n4 4 4\nhelp\n\ntournament\n{ending}"
+    output = transcript("--seed 1", typed)
+    expect lines_with(after_help(output), ["?", "Type ", "That takes", "Make the", "Goodbye"]) == [
+      cut_prompt,
+      cut_prompt,
+      "Type three whole numbers that add up to 12 or less, such as 4 4 4.",
+      cut_prompt,
+      "That takes more paper than your 12 squares.",
+      cut_prompt,
+      "Ready for day 2?",
+      "Make the other wrestler fall over, or push his heel out of the ring.",
+      "Ready for day 2?",
+      "Exchange 1 of 15. The computer has chosen. Your tap?",
+      "Type a spot from A to E and a strength from 1 to 3, such as B2.",
+      "Exchange 1 of 15. The computer has chosen. Your tap?",
+      "Goodbye.",
+    ]
+    expect lines_with(output, ["champion", "title is shared"]).is_empty()
+  })
+}
+
+test "at a pause, quit leaves and any other line goes on" with scenarios {
+  (typed, goes_on) = each(("quit\n\n", false), ("", false), ("no\n", true), ("tournament\n", true))
+  with_game(() => {
+    output = transcript("--seed 1", "tournament\n4 4 4\n{typed}")
+    expect output.contains("Day 2 of 7") == goes_on and output.ends_with("?\nGoodbye.\n")
+    expect output.count("Ready for day 2?") == 1
+  })
+}
+
+test "the word is a mistyped tap in a single bout" with scenarios {
+  with_game(() => {
+    output = transcript("--seed 1", "4 4 4\ntournament\n")
+    expect output.contains("Type a spot") and not output.contains("A tournament begins")
+  })
+}
+
+test "the help explains tournaments" with scenarios {
+  with_game(() => {
+    output = transcript("", "")
+    expect output.contains("type tournament") and output.contains("A win is 2 points and a draw 1.")
+  })
 }

@@ -1,8 +1,9 @@
 // Asks the player questions. No other module reads standard input.
 import io
 import system
-import ./answers
+import ./answers { Entry }
 import ./bout { Bout, max_exchanges }
+import ./schedule { Day }
 import ./stance { Stance, allowance }
 import ./taps { Tap }
 
@@ -23,6 +24,8 @@ const help = """
     A tap slides and tilts BOTH wrestlers away from it, and fades with distance.
     The two taps add up, so a charge can become a fall if the computer joins in.
     You can lean forward past your limit, but only while he holds you up.
+  Tournament: type tournament instead of a cut, and fight all six rivals with
+    one wrestler. A win is 2 points and a draw 1. The most points take the title.
   You can also type help or quit.
   """
 
@@ -42,11 +45,25 @@ fn ask(question: Str) -> Text {
   }
 }
 
+const cut_question = "Cut a wrestler from {allowance} squares of paper. Height, feet and arms?"
+
+pub fn ask_entry() -> Entry {
+  claim if succeeds { last answers.parse_entry returned typed and result == typed }
+
+  loop {
+    answer = ask(cut_question)
+    return answers.parse_entry(answer) catch mistake {
+      Console.print(mistake.advice)
+      continue
+    }
+  }
+}
+
 pub fn ask_stance() -> Stance {
   claim if succeeds { last answers.parse_stance returned typed and result == typed }
 
   loop {
-    answer = ask("Cut a wrestler from {allowance} squares of paper. Height, feet and arms?")
+    answer = ask(cut_question)
     return answers.parse_stance(answer) catch mistake {
       Console.print(mistake.advice)
       continue
@@ -66,3 +83,5 @@ pub fn ask_tap(bout: Bout) -> Tap {
     }
   }
 }
+
+pub fn pause_before(day: Day) { _ = ask("Ready for day {day}?") }
