@@ -1,7 +1,9 @@
-// The computer's player. It works from the bout alone, and is never given the other player's tap.
+// The computer's player. It works from the bout, and from any study of earlier taps. It's never
+// given the tap that the other player is about to make.
 import ./bout { Bout, exchange_mirrors, verdict_mirrors }
 import ./figure { ring_radius }
 import ./strategy { ticket_count }
+import ./study { Study }
 import ./taps { Side, Tap, Taps, all_taps }
 
 const win = 1_000_000
@@ -140,8 +142,24 @@ proof fn row_is_not_outclassed(rows: [List<Int>], bout: Bout, side: Side, taps: 
   }
 }
 
+fn total(bout: Bout, side: Side, own: Tap, replies: [Tap]) -> Int {
+  require not bout.is_over()
+
+  replies.sum(reply => payoff(bout, side, own, reply))
+}
+
+// The tap with the highest total against those that were studied. Among equals it takes the highest
+// total against every tap, since that one can't be outclassed.
+pub fn best_answer(bout: Bout, side: Side, study: Study) -> Tap {
+  require not bout.is_over()
+
+  taps = choices(side)
+  totals = taps.map(own => (total(bout, side, own, study.taps), total(bout, side, own, taps)))
+  taps[totals.find_max_by(pair => pair) else panic("there are no taps")]
+}
+
 // Returns the hat that the computer draws its tap from.
-pub fn plan(bout: Bout, side: Side) -> List<Tap> uses nothing {
+pub fn plan(bout: Bout, side: Side, study: Study? = none) -> List<Tap> uses nothing {
   require not bout.is_over()
   claim never panics
   claim terminates
@@ -159,7 +177,9 @@ pub fn plan(bout: Bout, side: Side) -> List<Tap> uses nothing {
     row_is_not_outclassed(rows, bout, side, taps, row)
   }
 
-  tickets.map(row => taps[row])
+  habit = study else return tickets.map(row => taps[row])
+  rest = strategy.rescaled(tickets, ticket_count - habit.tickets)
+  rest.map(row => taps[row]) + List.filled(habit.tickets, best_answer(bout, side, habit))
 }
 
 spec fn is_sure_win(bout: Bout, side: Side, tap: Tap, winner: Side) -> Bool {

@@ -1,5 +1,6 @@
-import ./helpers { pair, played, replayed }
+import ./helpers { pair, played, replayed, tap_list }
 import ./stance { Stance, cut }
+import ./schedule
 
 test "the scoring weighs ground against lean" {
   // Both are 30 mm back. Their leans are 28% and 6% of their limits.
@@ -86,4 +87,74 @@ test "the hat is mirrored on the other side" (west: Stance, east: Stance, script
 
 test "the opening tap is a real mix" {
   expect Set.of(plan(Bout(cut(4, 4, 4), cut(6, 3, 3)), :east)).size > 1
+}
+
+fn answer_of_the_crane(habit: Str) -> Text {
+  opening = Bout(cut(4, 4, 4), cut(5, 2, 5))
+  best_answer(opening, :east, Study { taps: tap_list(habit), tickets: 100 }).label()
+}
+
+test answer_of_the_crane {
+  "A2 A2 A2 A2 A2" => "B3"
+  "A2 A2 A2 A2 C3" => "D3"
+  "C3 A2 A2 A2 A2" => "D3"
+}
+
+fn gains(bout: Bout, better: Tap, worse: Tap, replies: [Tap]) -> List<Int> {
+  replies.map(reply => {
+    worth(bout.after(Taps { west: reply, east: better }), :east)
+      - worth(bout.after(Taps { west: reply, east: worse }), :east)
+  })
+}
+
+fn expect_best_and_allowed(bout: Bout, habit: [Tap]) {
+  answer = best_answer(bout, :east, Study { taps: habit, tickets: 50 })
+  for other in all_taps {
+    expect gains(bout, other, answer, habit).sum() <= 0
+    overall = gains(bout, other, answer, all_taps)
+    expect overall.any(gain => gain < 0) or overall.all(gain => gain == 0)
+  }
+}
+
+test "no tap is a better answer to a habit, or beats the answer everywhere" (
+  west: Stance,
+  east: Stance,
+  script: List<Taps>,
+  habit: [Tap; 5],
+) {
+  expect_best_and_allowed(played(west, east, script), habit)
+}
+
+// Every outcome is then a whole win, draw or loss, so many taps have the same total.
+test "nor in the last exchange, which is full of ties" {
+  bout = played(cut(4, 4, 4), cut(4, 4, 4), List.filled(14, pair("A1", "E1")))
+  expect bout.exchanges == 14
+  expect_best_and_allowed(bout, List.filled(5, each(all_taps)))
+}
+
+test "the answer gets its tickets, and the rest keep their proportions and mirror" (
+  west: Stance,
+  east: Stance,
+  script: List<Taps>,
+  habit: [Tap; 5],
+  day: schedule.Day,
+) {
+  bout = played(west, east, script)
+  study = Study { taps: habit, tickets: 50 * (day - 1) }
+  usual = plan(bout, :east)
+  hat = plan(bout, :east, study)
+  answer = best_answer(bout, :east, study)
+  expect hat.size == 1000
+
+  // How many thousandths of a ticket each tap has beyond its exact share of the rest.
+  excesses = all_taps.map(tap => {
+    rest = hat.count(ticket => ticket == tap) - if tap == answer { study.tickets } else { 0 }
+    1000 * rest - (1000 - study.tickets) * usual.count(ticket => ticket == tap)
+  })
+
+  // Each is within a ticket, and moving a ticket from one to another would bring them no nearer.
+  expect excesses.all(one => one.abs() < 1000 and excesses.all(other => one - other <= 1000))
+
+  swapped = Study { ..study, taps: habit.map(tap => tap.mirrored()) }
+  expect plan(bout.mirrored(), :west, swapped) == hat.map(tap => tap.mirrored())
 }

@@ -8,6 +8,8 @@ pub fn tap(label: Str) -> Tap {
   all_taps.first_where(each => each.label() == label) else panic("no such tap")
 }
 
+pub fn tap_list(labels: Str) -> List<Tap> { labels.words().map(label => tap(label)) }
+
 pub fn pair(west: Str, east: Str) -> Taps { Taps { west: tap(west), east: tap(east) } }
 
 // Plays the script, leaving out any exchange that would end the bout.

@@ -179,17 +179,17 @@ fn balanced_weights(rows: [List<Int>]) -> List<F64> {
   rehearse(rows).us.weights
 }
 
-// Deals out the tickets, each to the index that's furthest short of its share.
-fn apportion(weights: [F64]) -> List<Int> {
+// Deals out `count` tickets, each to the index that's furthest short of its share.
+fn apportion(weights: [F64], count: Size = ticket_count) -> List<Int> {
   require not weights.is_empty()
   claim never panics
   claim every index in result { 0 <= index < weights.size }
-  claim result.size == ticket_count
+  claim result.size == count
 
   total = weights.sum()
-  var owed = weights.map(weight => weight / total * F64(ticket_count))
+  var owed = weights.map(weight => weight / total * F64(count))
   var tickets = List<Int>()
-  for _ in 0..ticket_count {
+  for _ in 0..count {
     neediest = owed.find_max_by(share => share) else panic("there's nobody to give a ticket to")
     owed[neediest] -= 1.0
     tickets.push(neediest)
@@ -209,4 +209,15 @@ pub fn mix(rows: [List<Int>]) -> List<Int> {
   candidates = undominated(rows)
   weights = balanced_weights(candidates.map(row => rows[row]))
   apportion(weights).map(index => candidates[index])
+}
+
+// Returns `count` tickets in the same proportions as `tickets`, as nearly as whole ones allow.
+pub fn rescaled(tickets: [Int], count: Size) -> List<Int> {
+  require not tickets.is_empty()
+  claim never panics
+  claim result.size == count and every row in result { tickets.has(row) }
+
+  rows = Set.of(tickets).keys()
+  weights = rows.map(row => F64(tickets.count(ticket => ticket == row)))
+  apportion(weights, count).map(index => rows[index])
 }
