@@ -13,7 +13,8 @@ import ./rivals { Rival, pick_rival, pick_tap }
 import ./schedule { Day, Pairing, last_day, pairings, player }
 import ./stance { Stance }
 import ./standings { Meeting }
-import ./taps { Side, Taps }
+import ./study { study_of }
+import ./taps { Side, Tap, Taps }
 
 // A tapping duel between two paper wrestlers.
 data Options {
@@ -61,12 +62,13 @@ fn start_bout(you: Side, yours: Stance, rival: Rival) -> Bout {
   }
 }
 
-fn play_exchange(bout: Bout, you: Side, edit rng: Rng) -> Bout {
+// `played` is your taps so far, which the computer studies if this is a day of a tournament.
+fn play_exchange(bout: Bout, you: Side, day: Day?, edit played: List<Tap>, edit rng: Rng) -> Bout {
   require not bout.is_over()
 
   // The computer picks for its own side before any input is read, and that's the tap it plays.
   claim never uses Stdin except [ask_tap]
-  claim before pick_tap(seen, side, _) { ask_tap never called and seen == bout and side != you }
+  claim before pick_tap(seen, side) { ask_tap never called and seen == bout and side != you }
   claim if succeeds {
     last pick_tap returned picked
       and last ask_tap returned typed
@@ -91,8 +93,9 @@ fn play_exchange(bout: Bout, you: Side, edit rng: Rng) -> Bout {
 
   claim if succeeds { print_lines.calls.size == 1 }
 
-  pick = pick_tap(bout, you.other(), edit rng)
+  pick = pick_tap(bout, you.other(), study_of(played, day), edit rng)
   yours = ask_tap(bout)
+  played.push(yours)
   print_lines(report.showdown(yours, pick))
   bout.after(Taps.of(you, yours, pick.tap))
 }
@@ -103,20 +106,27 @@ spec fn is_current(bout: Bout) -> Bool {
     or (play_exchange never called and last start_bout returned first and bout == first)
 }
 
-fn play_bout(you: Side, yours: Stance, rival: Rival, edit rng: Rng) -> Verdict {
+fn play_bout(
+  you: Side,
+  yours: Stance,
+  rival: Rival,
+  day: Day?,
+  edit played: List<Tap>,
+  edit rng: Rng,
+) -> Verdict {
   // You keep your side, and each exchange carries on from the position that you were just shown.
   claim before start_bout(side, cut, opponent) {
     side == you and cut == yours and opponent == rival and start_bout never called
   }
 
   claim before show(shown, side) { side == you and is_current(shown) }
-  claim before play_exchange(from, side, _) {
+  claim before play_exchange(from, side) {
     side == you and is_current(from) and last show(from) returned _
   }
 
   // Every bout ends, with the verdict on the last position that you were shown.
   claim play_exchange.calls.size <= 15
-  claim before play_exchange(from, _, _) { not from.is_over() }
+  claim before play_exchange(from) { not from.is_over() }
   claim if succeeds {
     last show(shown) returned _ and is_current(shown) and shown.verdict() == result
   }
@@ -138,14 +148,22 @@ fn play_bout(you: Side, yours: Stance, rival: Rival, edit rng: Rng) -> Verdict {
       return verdict
     }
 
-    bout = play_exchange(bout, you, edit rng)
+    bout = play_exchange(bout, you, day, edit played, edit rng)
   }
 }
 
-fn play_meeting(pairing: Pairing, you: Side, yours: Stance, edit rng: Rng) -> Meeting {
+fn play_meeting(
+  pairing: Pairing,
+  you: Side,
+  yours: Stance,
+  day: Day,
+  edit played: List<Tap>,
+  edit rng: Rng,
+) -> Meeting {
   opponent = schedule.rival(pairing.higher)
   if pairing.lower == player {
-    return Meeting(pairing, play_bout(you, yours, opponent, edit rng), side_of_lower: you)
+    verdict = play_bout(you, yours, opponent, day, edit played, edit rng)
+    return Meeting(pairing, verdict, side_of_lower: you)
   }
 
   // Your side has no bearing on the rivals' sides, so swapping it can't change their results.
@@ -156,9 +174,18 @@ fn play_meeting(pairing: Pairing, you: Side, yours: Stance, edit rng: Rng) -> Me
   meeting
 }
 
-fn play_day(day: Day, you: Side, yours: Stance, edit meetings: List<Meeting>, edit rng: Rng) {
+fn play_day(
+  you: Side,
+  yours: Stance,
+  day: Day,
+  edit played: List<Tap>,
+  edit meetings: List<Meeting>,
+  edit rng: Rng,
+) {
   print_lines(["", bulletin.heading(day)])
-  for pairing in pairings(day) { meetings.push(play_meeting(pairing, you, yours, edit rng)) }
+  for pairing in pairings(day) {
+    meetings.push(play_meeting(pairing, you, yours, day, edit played, edit rng))
+  }
 
   print_lines([""] + bulletin.league_table(meetings) + [""])
 }
@@ -166,10 +193,10 @@ fn play_day(day: Day, you: Side, yours: Stance, edit meetings: List<Meeting>, ed
 fn play_tournament(you: Side, edit rng: Rng) {
   Console.print("A tournament begins. You'll keep one wrestler for all {last_day} days.")
   yours = ask_stance()
-  var meetings = List<Meeting>()
+  var played = List<Tap>(), meetings = List<Meeting>()
   for day in 1..=last_day {
     if day > 1 { pause_before(day) }
-    play_day(day, you, yours, edit meetings, edit rng)
+    play_day(you, yours, day, edit played, edit meetings, edit rng)
   }
 
   Console.print(bulletin.title(standings.champions(meetings)))
@@ -191,7 +218,10 @@ fn play_next(you: Side, edit rng: Rng) -> Verdict? {
   // The rival is drawn before you answer, so he goes unused if you ask for a tournament.
   rival = pick_rival(edit rng)
   match ask_entry() {
-    :single_bout(yours) => play_bout(you, yours, rival, edit rng)
+    :single_bout(yours) => {
+      var played = List<Tap>()
+      play_bout(you, yours, rival, none, edit played, edit rng)
+    }
     :tournament => {
       play_tournament(you, edit rng)
       none

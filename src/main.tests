@@ -4,6 +4,7 @@ import ./computer
 import ./helpers { reflected, tap }
 import ./rivals { Rival }
 import ./stance { Stance, cut }
+import ./study { Study }
 import ./taps { Tap, all_taps }
 
 fn with_game(scene: fn()) { scenarios.run(main, autostart: false, scene) }
@@ -26,7 +27,14 @@ fn computers_tap(seed: u8, yours: Tap) -> Text {
 
 // A plain model of a session, which says what to type and every line that should be printed after
 // the help. It shares the physics, the hat and the wording of reports, but none of main's steps.
-type Session { you: Side, rng: Rng, typed: List<Text> = [], lines: List<Text> = [] }
+type Session {
+  you: Side,
+  rng: Rng,
+  typed: List<Text> = [],
+  lines: List<Text> = [],
+  day: Int? = none,        // in a tournament
+  latest: List<Tap> = [],  // up to five of your taps in this tournament
+}
 
 fn Session.show(edit self, bout: Bout) {
   @lines += [""] + picture.draw(bout.ring, @you) + report.state(bout.ring, @you) + [""]
@@ -53,12 +61,21 @@ fn Session.fight(edit self, yours: Stance, rival: Rival, script: [Tap]) -> Verdi
   var bout = if is_west { Bout(yours, its) } else { Bout(its, yours) }
   @show(bout)
   for exchange in 1..=15 {
-    hat = computer.plan(bout, if is_west { :east } else { :west })
+    its_side: Side = if is_west { :east } else { :west }
+    var lesson: rivals.Lesson? = none
+    if @day is some(day) and @latest.size == 5 {
+      study = Study { taps: @latest, tickets: [50, 100, 150, 200, 250, 300][day - 2] }
+      lesson = rivals.Lesson { study, answer: computer.best_answer(bout, its_side, study) }
+    }
+
+    hat = computer.plan(bout, its_side, lesson?.study)
     drawn = hat[@rng.below(1000)]
     own = script[(exchange - 1) % script.size]
     @lines.push("Exchange {exchange} of 15. The computer has chosen. Your tap?")
     @typed.push(own.label())
-    @lines += report.showdown(own, rivals.Pick { tap: drawn, hat })
+    @lines += report.showdown(own, rivals.Pick { tap: drawn, hat, lesson })
+    @latest.push(own)
+    if @latest.size > 5 { _ = @latest.remove(0) }
 
     (west, east) = if is_west { (own, drawn) } else { (drawn, own) }
     bout = bout.after(Taps { west, east })
@@ -88,8 +105,10 @@ fn Session.tournament(edit self, yours: Stance, script: [Tap]) {
   @lines += ["A tournament begins. You'll keep one wrestler for all 7 days.", cut_prompt]
   @typed += ["tournament", "{yours.height} {yours.feet} {yours.arms}"]
 
+  @latest = []
   var meetings = List<Meeting>()
   for day in 1..=7 {
+    @day = day
     @lines += ["", bulletin.heading(day)]
     for lower in 1..=7 {
       for higher in lower + 1..=7 {
@@ -107,6 +126,7 @@ fn Session.tournament(edit self, yours: Stance, script: [Tap]) {
   }
 
   @lines.push(bulletin.title(standings.champions(meetings)))
+  @day = none
 }
 
 // Ends the session, and returns what the real program prints for it, having compared the two.
@@ -460,9 +480,93 @@ test "the word is a mistyped tap in a single bout" with scenarios {
   })
 }
 
-test "the help explains tournaments" with scenarios {
+test "the help explains tournaments, their points and the studying" with scenarios {
   with_game(() => {
     output = transcript("", "")
     expect output.contains("type tournament") and output.contains("A win is 2 points and a draw 1.")
+    expect output.contains("Rivals study your last five taps")
+  })
+}
+
+// For each exchange that was played, whether the line after its odds tells of a study.
+fn were_studied(output: Str) -> List<Bool> {
+  output.split_text("Its odds were")
+    .list()[1..]
+    .map(rest => rest.lines()[1].starts_with("It had studied"))
+}
+
+fn expect_studies_from_the_sixth_exchange(output: Str) {
+  for index, is_studied in were_studied(output) { expect is_studied == (index >= 5) }
+  expect were_studied(output).size > 5
+}
+
+test "rivals study a habit, and swapping sides gives the same results" with scenarios {
+  set_time_limit(120s)
+  with_game(() => {
+    west = transcript("--seed 1", whole_tournament("1 5 6", "A2"))
+    expect_studies_from_the_sixth_exchange(west)
+    [odds, study, ..] =
+      lines_with(day_of(west, 5), ["Its odds", "It had"]) else panic("no exchange")
+    expect study == "It had studied A2 A2 A2 A2 A2, and put 200 tickets on B3."
+    (_, some(share)) = odds.cut_text("B3 ") else panic("B3 has no odds")
+    expect share.cut('.').0.to_int() is some(percent) and percent >= 20
+
+    east = transcript("--seed 1 --side east", whole_tournament("1 5 6", "E2"))
+    expect lines_with(day_of(east, 5), ["It had"])[0]
+      == "It had studied E2 E2 E2 E2 E2, and put 200 tickets on D3."
+
+    // Only a line that names a side or a tap, or is part of a picture, changes in the mirror.
+    expect after_help(east).lines().map(line => copy line)
+      == after_help(west).lines().map(line => mirrored_line(line))
+    results = [" beats ", " draw.", "  The ", "  You ", "champion", "title is shared"]
+    expect lines_with(east, results) == lines_with(west, results)
+  })
+}
+
+test "a studying rival's tap and odds don't depend on the tap that you then type" with scenarios {
+  set_time_limit(120s)
+  with_game(() => {
+    // With this seed, day 2 takes six taps. The other two lines answer the pauses.
+    until_day_three = "tournament\n4 4 4\n" + "A2\n".repeat(8)
+    showdowns = ["A2", "C3", "E1"].map(yours => {
+      day = day_of(transcript("--seed 7", until_day_three + yours), 3)
+        .replace("You tap {yours}.", "")
+      lines_with(day, ["The computer taps", "Its odds", "It had"])
+    })
+
+    expect showdowns[0][2] == "It had studied A2 A2 A2 A2 A2, and put 100 tickets on B3."
+    expect showdowns.all(showdown => showdown == showdowns[0])
+  })
+}
+
+test "help and mistakes aren't among the five taps" with scenarios {
+  with_game(() => {
+    output = transcript(
+      "--seed 1",
+      "tournament\n2 5 5\nc3\ntournament\nA1\nhelp\nB1\nz9\nA1\nA2\nB1\nA1\n",
+    )
+    expect were_studied(output) == [false, false, false, false, false, true]
+    expect output.contains("It had studied A1 B1 A1 A2 B1, and put 50 tickets on ")
+  })
+}
+
+test "single bouts and tournaments keep nothing of each other's" with scenarios {
+  set_time_limit(120s)
+  script = [tap("A1"), tap("B1"), tap("A2")]
+  var session = Session { you: :west, rng: random.new(3) }, verdicts = List<Verdict>()
+  for yours in [cut(2, 5, 5), cut(1, 5, 6)] {
+    verdicts.push(session.single_bout(cut(3, 5, 4), script))
+    session.lines.push(report.score(verdicts, :west))
+    session.tournament(yours, script)
+  }
+
+  with_game(() => {
+    output = session.compare(3)
+    expect output.count("Score:") == 2
+    for part in output.split_text("You (@) take").list()[1..].chunks(7) {
+      expect were_studied(part[0]).size > 5 and not part[0].contains("It had studied")
+      expect_studies_from_the_sixth_exchange(part[1..].join(""))
+      expect table_counts(day_of(part[0], 1)).sum(row => row[3]) == 6
+    }
   })
 }

@@ -26,6 +26,7 @@ const help = """
     You can lean forward past your limit, but only while he holds you up.
   Tournament: type tournament instead of a cut, and fight all six rivals with
     one wrestler. A win is 2 points and a draw 1. The most points take the title.
+    Rivals study your last five taps and favor the best answer, more each day.
   You can also type help or quit.
   """
 

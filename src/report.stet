@@ -2,7 +2,7 @@
 import ./bout { Bout, Verdict }
 import ./figure { Fall }
 import ./ring { Ring }
-import ./rivals { Pick }
+import ./rivals { Lesson, Pick }
 import ./stance { Stance }
 import ./taps { Side, Tap }
 import ./units { degree, mm }
@@ -87,14 +87,26 @@ fn odds(hat: [Tap]) -> Text {
   shares(hat).map(share => "{share.tap.label()} {percentage(share.tickets, hat.size)}").join(", ")
 }
 
-pub fn showdown(yours: Tap, pick: Pick) -> List<Text> {
-  // The odds shown are those that the computer drew from.
-  claim result.size == 2 and result[1] == "Its odds were {odds(pick.hat)}."
+fn studied(lesson: Lesson) -> Text {
+  taps = lesson.study.taps.map(tap => tap.label()).join(" ")
+  "It had studied {taps}, and put {lesson.study.tickets} tickets on {lesson.answer.label()}."
+}
 
-  [
+pub fn showdown(yours: Tap, pick: Pick) -> List<Text> {
+  // The odds shown are those that the computer drew from. Any study comes right after them.
+  claim result.size >= 2 and result[1] == "Its odds were {odds(pick.hat)}."
+  claim match pick.lesson {
+    some(lesson) => result.size == 3 and result[2] == studied(lesson)
+    none => result.size == 2
+  }
+
+  var lines: List<Text> = [
     "You tap {yours.label()}. The computer taps {pick.tap.label()}.",
     "Its odds were {odds(pick.hat)}.",
   ]
+
+  if pick.lesson is some(lesson) { lines.push(studied(lesson)) }
+  lines
 }
 
 // Whether the text is digits, a point and three more digits, and is worth this many thousandths.

@@ -1,5 +1,6 @@
-import ./helpers { pair, repeated, tap }
+import ./helpers { pair, repeated, tap, tap_list }
 import ./stance { cut }
+import ./study { Study }
 
 expect body(cut(5, 3, 4)) == "5 3 4: 55 mm tall, 12 mm feet, 40 mm arms, tips over past 17°."
 expect place(0) == "at the center" and lean(0) == "upright"
@@ -10,6 +11,13 @@ test "the showdown gives both taps, and the hat that the computer's came from" {
   pick = Pick { tap: tap("E1"), hat: [tap("B3"), tap("E1"), tap("B3"), tap("A2"), tap("B3")] }
   expect showdown(tap("D2"), pick)
     == ["You tap D2. The computer taps E1.", "Its odds were B3 60.0%, E1 20.0%, A2 20.0%."]
+}
+
+test "what was studied comes right after the odds" {
+  study = Study { taps: tap_list("A2 B1 A2 A2 C3"), tickets: 100 }
+  pick = Pick { tap: tap("E1"), hat: [tap("E1")], lesson: Lesson { study, answer: tap("D3") } }
+  expect showdown(tap("D2"), pick)[1..]
+    == ["Its odds were E1 100.0%.", "It had studied A2 B1 A2 A2 C3, and put 100 tickets on D3."]
 }
 
 test "taps with equal odds are listed in mirrored order from the other side" {

@@ -4,6 +4,7 @@ import random { Rng }
 import ./bout { Bout }
 import ./computer
 import ./stance { Stance, cut }
+import ./study { Study }
 import ./taps { Side, Tap, Taps }
 
 pub table Rival | title: Str     | height: Int | feet: Int | arms: Int {
@@ -23,11 +24,14 @@ pub fn Rival.stance(self) -> Stance {
 
 pub fn pick_rival(edit rng: Rng) -> Rival uses nothing { Rival.all[rng.below(Rival.all.size)] }
 
-pub data Pick { tap: Tap, hat: List<Tap> }
+// What the computer studied, and the tap that it put the study's tickets on.
+pub data Lesson { study: Study, answer: Tap }
 
-pub fn pick_tap(bout: Bout, side: Side, edit rng: Rng) -> Pick uses nothing {
+pub data Pick { tap: Tap, hat: List<Tap>, lesson: Lesson? = none }
+
+pub fn pick_tap(bout: Bout, side: Side, study: Study?, edit rng: Rng) -> Pick uses nothing {
   require not bout.is_over()
-  claim result.hat == computer.plan(bout, side) and result.hat.has(result.tap)
+  claim result.hat == computer.plan(bout, side, study) and result.hat.has(result.tap)
 
   // One draw decides it, and that's among all of the tickets.
   claim Rng.below.calls.size == 1
@@ -35,16 +39,18 @@ pub fn pick_tap(bout: Bout, side: Side, edit rng: Rng) -> Pick uses nothing {
     and tickets == result.hat.size
     and result.tap == result.hat[drawn]
 
-  hat = computer.plan(bout, side)
-  Pick { tap: hat[rng.below(hat.size)], hat }
+  hat = computer.plan(bout, side, study)
+  lesson =
+    study.map(habit => Lesson { study: habit, answer: computer.best_answer(bout, side, habit) })
+  Pick { tap: hat[rng.below(hat.size)], hat, lesson }
 }
 
-// Neither side is given the other's tap.
+// Neither side is given the other's tap, or studies its earlier ones.
 fn spar(bout: Bout, edit rng: Rng) -> Bout {
   require not bout.is_over()
 
-  west = pick_tap(bout, :west, edit rng)
-  east = pick_tap(bout, :east, edit rng)
+  west = pick_tap(bout, :west, none, edit rng)
+  east = pick_tap(bout, :east, none, edit rng)
   bout.after(Taps { west: west.tap, east: east.tap })
 }
 

@@ -11,7 +11,7 @@ test "each of the six rivals is entered about as often" {
 test "taps are drawn about as often as their tickets say" {
   bout = Bout(cut(4, 4, 4), Rival.crane.stance())
   var rng = random.new(1), drawn = List<Tap>()
-  for _ in 0..100 { drawn.push(pick_tap(bout, :east, edit rng).tap) }
+  for _ in 0..100 { drawn.push(pick_tap(bout, :east, none, edit rng).tap) }
 
   hat = computer.plan(bout, :east)
   expect Set.of(drawn).size > 1
@@ -27,7 +27,7 @@ test "the computer beats a player who taps at random in most bouts" {
   for _ in 0..30 {
     var bout = Bout(cut(4, 4, 4), pick_rival(edit rng).stance())
     while not bout.is_over() {
-      east = pick_tap(bout, :east, edit rng).tap
+      east = pick_tap(bout, :east, none, edit rng).tap
       bout = bout.after(Taps { west: all_taps[rng.below(all_taps.size)], east })
     }
 
