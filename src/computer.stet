@@ -99,7 +99,7 @@ fn payoff(bout: Bout, side: Side, own: Tap, reply: Tap) -> Int {
 
 // Every tap, starting from this side's own end, so that ties are broken alike on both sides.
 fn choices(side: Side) -> List<Tap> {
-  claim every tap: Tap { result.has(tap) }
+  claim result.size == 15 and every tap: Tap { result.has(tap) }
 
   all_taps.map(tap => if side == :west { tap } else { tap.mirrored() })
 }
@@ -142,20 +142,83 @@ proof fn row_is_not_outclassed(rows: [List<Int>], bout: Bout, side: Side, taps: 
   }
 }
 
-fn total(bout: Bout, side: Side, own: Tap, replies: [Tap]) -> Int {
-  require not bout.is_over()
-
+spec fn exact_total(bout: Bout, side: Side, own: Tap, replies: [Tap]) -> Int {
   replies.sum(reply => payoff(bout, side, own, reply))
+}
+
+fn total(bout: Bout, side: Side, own: Tap, replies: [Tap]) -> Int {
+  require not bout.is_over(), replies.size <= 15
+  claim never panics
+  claim result == exact_total(bout, side, own, replies)
+
+  var sum = 0
+  for at, reply in replies {
+    invariant sum == exact_total(bout, side, own, replies[..at]) and sum.abs() <= at * win
+
+    sum += payoff(bout, side, own, reply)
+  }
+
+  sum
+}
+
+proof fn outclassed_totals_less(bout: Bout, side: Side, tap: Tap, other: Tap, replies: [Tap]) {
+  require not bout.is_over(), is_outclassed(bout, side, tap, other)
+  claim exact_total(bout, side, tap, replies) <= exact_total(bout, side, other, replies)
+  claim if any reply in replies {
+    payoff(bout, side, tap, reply) < payoff(bout, side, other, reply)
+  } {
+    exact_total(bout, side, tap, replies) < exact_total(bout, side, other, replies)
+  }
+
+  if replies.size > 0 {
+    outclassed_totals_less(bout, side, tap, other, replies[..replies.size - 1])
+  }
+}
+
+// For each choice, its total against the taps that were studied, and then against every tap.
+fn totals(bout: Bout, side: Side, study: Study) -> List<(Int, Int)> {
+  require not bout.is_over()
+  claim never panics
+  claim result.size == 15 and every at in 0..15 {
+    result[at].0 == exact_total(bout, side, choices(side)[at], study.taps)
+      and result[at].1 == exact_total(bout, side, choices(side)[at], choices(side))
+  }
+
+  taps = choices(side)
+  taps.map(own => (total(bout, side, own, study.taps), total(bout, side, own, taps)))
+}
+
+fn highest(scores: [(Int, Int)]) -> Int {
+  require not scores.is_empty()
+  claim never panics
+  claim 0 <= result < scores.size and every score in scores { score <= scores[result] }
+
+  scores.find_max_by(score => score) else panic("there are no scores")
 }
 
 // The tap with the highest total against those that were studied. Among equals it takes the highest
 // total against every tap, since that one can't be outclassed.
 pub fn best_answer(bout: Bout, side: Side, study: Study) -> Tap {
   require not bout.is_over()
+  claim never panics
+  claim every other: Tap {
+    exact_total(bout, side, other, study.taps) <= exact_total(bout, side, result, study.taps)
+  }
+
+  claim every other: Tap { not is_outclassed(bout, side, result, other) }
 
   taps = choices(side)
-  totals = taps.map(own => (total(bout, side, own, study.taps), total(bout, side, own, taps)))
-  taps[totals.find_max_by(pair => pair) else panic("there are no taps")]
+  scores = totals(bout, side, study)
+  best = highest(scores)
+  prove every at in 0..15 { not is_outclassed(bout, side, taps[best], taps[at]) } by {
+    prove scores[at] <= scores[best]
+    if is_outclassed(bout, side, taps[best], taps[at]) {
+      outclassed_totals_less(bout, side, taps[best], taps[at], study.taps)
+      outclassed_totals_less(bout, side, taps[best], taps[at], taps)
+    }
+  }
+
+  taps[best]
 }
 
 // Returns the hat that the computer draws its tap from.
@@ -166,6 +229,13 @@ pub fn plan(bout: Bout, side: Side, study: Study? = none) -> List<Tap> uses noth
   claim result.size == ticket_count
   claim every tap in result {
     every other: Tap { not is_outclassed(bout, side, tap, other) }
+  }
+
+  // The best answer to what was studied has the study's tickets, on top of its share of the rest.
+  claim if study is some(habit) {
+    every ticket in ticket_count - habit.tickets..ticket_count {
+      result[ticket] == best_answer(bout, side, habit)
+    }
   }
 
   taps = choices(side)
@@ -188,8 +258,8 @@ spec fn is_sure_win(bout: Bout, side: Side, tap: Tap, winner: Side) -> Bool {
 
 // However ground and balance are scored, the computer never throws a bout away. If it has a tap
 // that's sure to win, it picks one. It picks a tap that's sure to lose only if they all are.
-pub proof fn never_throws_a_bout(bout: Bout, side: Side, picked: Tap, other: Tap) {
-  require not bout.is_over(), plan(bout, side).has(picked)
+pub proof fn never_throws_a_bout(bout: Bout, side: Side, study: Study?, picked: Tap, other: Tap) {
+  require not bout.is_over(), plan(bout, side, study).has(picked)
   claim if is_sure_win(bout, side, other, side) { is_sure_win(bout, side, picked, side) }
   claim if is_sure_win(bout, side, picked, side.other()) {
     is_sure_win(bout, side, other, side.other())
@@ -234,5 +304,52 @@ pub proof fn plan_mirrors(bout: Bout, side: Side, ticket: Int) {
   claim plan(bout.mirrored(), side.other())[ticket] == plan(bout, side)[ticket].mirrored()
 
   table_mirrors(bout, side)
+  prove choices(side.other()) == choices(side).map(tap => tap.mirrored())
+}
+
+proof fn total_mirrors(bout: Bout, side: Side, own: Tap, replies: [Tap], swapped: [Tap]) {
+  require not bout.is_over(), swapped.size == replies.size
+  require every at in 0..replies.size { swapped[at] == replies[at].mirrored() }
+  claim exact_total(bout.mirrored(), side.other(), own.mirrored(), swapped)
+    == exact_total(bout, side, own, replies)
+
+  if replies.size > 0 {
+    last = replies.size - 1
+    payoff_mirrors(bout, side, own, replies[last])
+    total_mirrors(bout, side, own, replies[..last], swapped[..last])
+  }
+}
+
+pub proof fn best_answer_mirrors(bout: Bout, side: Side, study: Study, swapped: Study) {
+  require not bout.is_over(), swapped.is_mirror_of(study)
+  claim best_answer(bout.mirrored(), side.other(), swapped)
+    == best_answer(bout, side, study).mirrored()
+
+  prove choices(side.other()) == choices(side).map(tap => tap.mirrored())
+
+  scores = totals(bout, side, study)
+  others = totals(bout.mirrored(), side.other(), swapped)
+  prove every at in 0..15 { others[at] == scores[at] } by {
+    total_mirrors(bout, side, choices(side)[at], study.taps, swapped.taps)
+    total_mirrors(bout, side, choices(side)[at], choices(side), choices(side.other()))
+  }
+
+  prove others == scores
+}
+
+// So is its hat after a study, if the taps that it studied were mirrored too.
+pub proof fn studied_plan_mirrors(
+  bout: Bout,
+  side: Side,
+  study: Study,
+  swapped: Study,
+  ticket: Int,
+) {
+  require not bout.is_over(), swapped.is_mirror_of(study), 0 <= ticket < ticket_count
+  claim plan(bout.mirrored(), side.other(), swapped)[ticket]
+    == plan(bout, side, study)[ticket].mirrored()
+
+  table_mirrors(bout, side)
+  best_answer_mirrors(bout, side, study, swapped)
   prove choices(side.other()) == choices(side).map(tap => tap.mirrored())
 }

@@ -36,6 +36,9 @@ claim never uses ask_stance except [play_tournament]
 claim never uses pause_before except [play_tournament]
 claim never uses ask_tap except [play_exchange]
 
+// Nor can it start a bout of yours.
+claim never uses play_bout except [play_single_bout, play_meeting]
+
 fn print_lines(lines: [Text]) {
   claim Console.print.calls.map(call => call.args.t) == lines
 
@@ -73,6 +76,14 @@ fn play_exchange(bout: Bout, you: Side, day: Day?, edit played: List<Tap>, edit 
     last pick_tap returned picked
       and last ask_tap returned typed
       and result == bout.after(Taps.of(you, typed, picked.tap))
+  }
+
+  claim if succeeds { result.exchanges == bout.exchanges + 1 }
+
+  // It studies only the taps that you had played before this exchange, and this one joins them.
+  claim before pick_tap(_, _, study) { study == study_of(old played, day) }
+  claim if succeeds {
+    last ask_tap returned typed and played == old played + [typed]
   }
 
   // Neither of you gets a second choice, so you can't change your tap once you've seen its.
@@ -202,6 +213,15 @@ fn play_tournament(you: Side, edit rng: Rng) {
   Console.print(bulletin.title(standings.champions(meetings)))
 }
 
+fn play_single_bout(you: Side, yours: Stance, rival: Rival, edit rng: Rng) -> Verdict {
+  claim before play_bout(side, cut, opponent, day) {
+    (side, cut, opponent) == (you, yours, rival) and day is none and play_bout never called
+  }
+
+  var played = List<Tap>()
+  play_bout(you, yours, rival, none, edit played, edit rng)
+}
+
 // Plays a single bout and returns its verdict, or plays a tournament and returns none.
 fn play_next(you: Side, edit rng: Rng) -> Verdict? {
   // Neither of you gets a second choice.
@@ -209,19 +229,16 @@ fn play_next(you: Side, edit rng: Rng) -> Verdict? {
   claim pick_rival.calls.size <= 1 and ask_entry.calls.size <= 1
 
   // You fight with the wrestler that you cut, and the computer with the one that it drew.
-  claim before play_bout(side, cut, opponent) {
+  claim before play_single_bout(side, cut, opponent) {
     last ask_entry returned typed
       and last pick_rival returned drawn
       and (side, typed, opponent) == (you, :single_bout(cut), drawn)
-  } except [play_tournament]
+  }
 
   // The rival is drawn before you answer, so he goes unused if you ask for a tournament.
   rival = pick_rival(edit rng)
   match ask_entry() {
-    :single_bout(yours) => {
-      var played = List<Tap>()
-      play_bout(you, yours, rival, none, edit played, edit rng)
-    }
+    :single_bout(yours) => play_single_bout(you, yours, rival, edit rng)
     :tournament => {
       play_tournament(you, edit rng)
       none

@@ -33,6 +33,12 @@ pub fn pick_tap(bout: Bout, side: Side, study: Study?, edit rng: Rng) -> Pick us
   require not bout.is_over()
   claim result.hat == computer.plan(bout, side, study) and result.hat.has(result.tap)
 
+  // The lesson that's told is the one that filled the hat.
+  claim result.lesson?.study == study
+  claim if result.lesson is some(told) {
+    told.answer == computer.best_answer(bout, side, told.study)
+  }
+
   // One draw decides it, and that's among all of the tickets.
   claim Rng.below.calls.size == 1
   claim last Rng.below(_, tickets) returned drawn
@@ -48,6 +54,13 @@ pub fn pick_tap(bout: Bout, side: Side, study: Study?, edit rng: Rng) -> Pick us
 // Neither side is given the other's tap, or studies its earlier ones.
 fn spar(bout: Bout, edit rng: Rng) -> Bout {
   require not bout.is_over()
+  claim before pick_tap(seen, _, study) { seen == bout and study is none }
+  claim pick_tap.calls.size == 2
+  claim any pick_tap(_, side) returned first {
+    side == :west
+      and last pick_tap(_, :east) returned second
+      and result == bout.after(Taps { west: first.tap, east: second.tap })
+  }
 
   west = pick_tap(bout, :west, none, edit rng)
   east = pick_tap(bout, :east, none, edit rng)
@@ -56,7 +69,25 @@ fn spar(bout: Bout, edit rng: Rng) -> Bout {
 
 // Plays both sides of a bout, and returns its last position.
 pub fn fight(west: Rival, east: Rival, edit rng: Rng) -> Bout uses nothing {
+  claim never uses pick_tap except [spar]
+  claim result.is_over() and result.exchanges == spar.calls.size
+  claim result.stance(:west) == west.stance() and result.stance(:east) == east.stance()
+  claim before spar(from) {
+    (last spar returned latest and from == latest)
+      or (spar never called and from == Bout(west.stance(), east.stance()))
+  }
+
+  claim last spar returned latest and result == latest
+
   var bout = Bout(west.stance(), east.stance())
-  while not bout.is_over() { bout = spar(bout, edit rng) }
+  while not bout.is_over() {
+    invariant bout.exchanges == spar.calls.size
+    invariant bout.stance(:west) == west.stance() and bout.stance(:east) == east.stance()
+    invariant (last spar returned latest and bout == latest)
+      or (spar never called and bout == Bout(west.stance(), east.stance()))
+
+    bout = spar(bout, edit rng)
+  }
+
   bout
 }
