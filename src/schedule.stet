@@ -21,6 +21,10 @@ pub data Pairing { lower: Wrestler, higher: Wrestler } where lower < higher
 
 pub fn Pairing.has(self, wrestler: Wrestler) -> Bool { wrestler == @lower or wrestler == @higher }
 
+pub spec fn Pairing.is_on(self, day: Int) -> Bool {
+  @lower + @higher == day + 1 or @lower + @higher == day + 8
+}
+
 // The one whose number adds up with his to day + 1 or day + 8. That's himself on his day of rest.
 fn partner(wrestler: Wrestler, day: Day) -> Wrestler {
   if wrestler <= day { day + 1 - wrestler } else { day + 8 - wrestler }
@@ -28,6 +32,12 @@ fn partner(wrestler: Wrestler, day: Day) -> Wrestler {
 
 // The day's bouts, in order of their lower numbers.
 pub fn pairings(day: Day) -> List<Pairing> {
+  claim every pairing: Pairing {
+    result.count(each => each == pairing) == if pairing.is_on(day) { 1 } else { 0 }
+  }
+
+  claim every at in 1..result.size { result[at - 1].lower < result[at].lower }
+
   var found = List<Pairing>()
   for lower in wrestlers {
     higher = partner(lower, day)
@@ -38,5 +48,8 @@ pub fn pairings(day: Day) -> List<Pairing> {
 }
 
 pub fn resting(day: Day) -> Wrestler {
+  claim never panics
+  claim every pairing: Pairing { not (pairing.is_on(day) and pairing.has(result)) }
+
   wrestlers.first_where(wrestler => partner(wrestler, day) == wrestler) else panic("nobody rests")
 }
