@@ -36,8 +36,10 @@ claim never uses ask_stance except [play_tournament]
 claim never uses pause_before except [play_tournament]
 claim never uses ask_tap except [play_exchange]
 
-// Nor can it start a bout of yours.
+// Nor can it start a bout, or award the title.
 claim never uses play_bout except [play_single_bout, play_meeting]
+claim never uses rivals.fight except [play_meeting]
+claim never uses bulletin.title except [play_tournament]
 
 fn print_lines(lines: [Text]) {
   claim Console.print.calls.map(call => call.args.t) == lines
@@ -65,6 +67,9 @@ fn start_bout(you: Side, yours: Stance, rival: Rival) -> Bout {
   }
 }
 
+// The taps that you've typed during the call that a claim is about, oldest first.
+spec fn typed_taps() -> [Tap] { ask_tap.calls.filter_map(call => call.result) }
+
 // `played` is your taps so far, which the computer studies if this is a day of a tournament.
 fn play_exchange(bout: Bout, you: Side, day: Day?, edit played: List<Tap>, edit rng: Rng) -> Bout {
   require not bout.is_over()
@@ -82,9 +87,7 @@ fn play_exchange(bout: Bout, you: Side, day: Day?, edit played: List<Tap>, edit 
 
   // It studies only the taps that you had played before this exchange, and this one joins them.
   claim before pick_tap(_, _, study) { study == study_of(old played, day) }
-  claim if succeeds {
-    last ask_tap returned typed and played == old played + [typed]
-  }
+  claim if succeeds { played == old played + typed_taps() }
 
   // Neither of you gets a second choice, so you can't change your tap once you've seen its.
   claim pick_tap.calls.size <= 1 and ask_tap.calls.size <= 1
@@ -149,9 +152,17 @@ fn play_bout(
       and line == report.ending(shown, result, you)
   }
 
+  // Your rival is given just the taps that you've played, in order.
+  claim before play_exchange(_, _, today, taps) {
+    today == day and taps == old played + typed_taps()
+  }
+
+  claim if succeeds { played == old played + typed_taps() }
+
   var bout = start_bout(you, yours, rival)
   loop {
     invariant is_current(bout) and play_exchange.calls.size == bout.exchanges
+    invariant played == old played + typed_taps()
 
     show(bout, you)
     if bout.verdict() is some(verdict) {
@@ -171,6 +182,30 @@ fn play_meeting(
   edit played: List<Tap>,
   edit rng: Rng,
 ) -> Meeting {
+  // One bout is fought, between these two, and its verdict is the result.
+  claim before play_bout(side, cut, rival, today, taps) {
+    pairing.lower == player
+      and (side, cut, rival) == (you, yours, schedule.rival(pairing.higher))
+      and today == day
+      and taps == old played
+  }
+
+  claim before rivals.fight(west, east) {
+    west == schedule.rival(pairing.lower) and east == schedule.rival(pairing.higher)
+  }
+
+  claim play_bout.calls.size + rivals.fight.calls.size <= 1
+  claim if succeeds {
+    (last play_bout returned yours_ended and result == Meeting(pairing, yours_ended, you))
+      or (last rivals.fight returned ended
+        and ended.verdict() is some(theirs_ended)
+        and result == Meeting(pairing, theirs_ended, :west))
+  }
+
+  claim if succeeds {
+    result.pairing == pairing and played == old played + typed_taps()
+  }
+
   opponent = schedule.rival(pairing.higher)
   if pairing.lower == player {
     verdict = play_bout(you, yours, opponent, day, edit played, edit rng)
@@ -185,6 +220,13 @@ fn play_meeting(
   meeting
 }
 
+// The results of the bouts that have been fought during the call that a claim is about.
+spec fn fought() -> [Meeting] { play_meeting.calls.filter_map(call => call.result) }
+
+spec fn times_met(meetings: [Meeting], pairing: Pairing) -> Int {
+  meetings.count(meeting => meeting.pairing == pairing)
+}
+
 fn play_day(
   you: Side,
   yours: Stance,
@@ -193,8 +235,34 @@ fn play_day(
   edit meetings: List<Meeting>,
   edit rng: Rng,
 ) {
+  claim before play_meeting(_, side, cut, today, taps) {
+    (side, cut, today) == (you, yours, day) and taps == old played + typed_taps()
+  }
+
+  claim if succeeds { played == old played + typed_taps() }
+
+  // Each of the day's bouts is fought once, and the table counts just the bouts fought.
+  claim before bulletin.league_table(counted) { counted == old meetings + fought() }
+  claim if succeeds {
+    meetings == old meetings + fought() and last bulletin.league_table(meetings) returned _
+  }
+
+  claim if succeeds {
+    every pairing: Pairing {
+      times_met(meetings, pairing)
+        == times_met(old meetings, pairing) + if pairing.is_on(day) { 1 } else { 0 }
+    }
+  }
+
   print_lines(["", bulletin.heading(day)])
-  for pairing in pairings(day) {
+  bouts = pairings(day)
+  for at, pairing in bouts {
+    invariant played == old played + typed_taps() and meetings == old meetings + fought()
+    invariant every one: Pairing {
+      times_met(meetings, one)
+        == times_met(old meetings, one) + bouts[..at].count(each => each == one)
+    }
+
     meetings.push(play_meeting(pairing, you, yours, day, edit played, edit rng))
   }
 
@@ -202,10 +270,37 @@ fn play_day(
 }
 
 fn play_tournament(you: Side, edit rng: Rng) {
+  // You cut once. Each day starts from just the taps and the bouts of this tournament.
+  claim ask_stance.calls.size <= 1
+  claim before play_day(side, cut, day, taps, counted) {
+    last ask_stance returned typed
+      and (side, cut, day) == (you, typed, play_day.calls.size + 1)
+      and taps == typed_taps()
+      and counted == fought()
+  }
+
+  // Nobody is crowned until every two wrestlers have met exactly once.
+  claim before bulletin.title(crowned) {
+    last standings.champions(counted) returned best
+      and crowned == best
+      and counted == fought()
+      and every pairing: Pairing { times_met(counted, pairing) == 1 }
+  }
+
+  claim if succeeds {
+    last bulletin.title returned title and last Console.print(line) returned _ and line == title
+  }
+
   Console.print("A tournament begins. You'll keep one wrestler for all {last_day} days.")
   yours = ask_stance()
   var played = List<Tap>(), meetings = List<Meeting>()
-  for day in 1..=last_day {
+  for day in 1..last_day + 1 {
+    invariant played == typed_taps() and meetings == fought() and play_day.calls.size == day - 1
+    invariant every pairing: Pairing {
+      times_met(meetings, pairing)
+        == if any earlier in 1..day { pairing.is_on(earlier) } { 1 } else { 0 }
+    }
+
     if day > 1 { pause_before(day) }
     play_day(you, yours, day, edit played, edit meetings, edit rng)
   }
