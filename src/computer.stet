@@ -151,14 +151,7 @@ fn total(bout: Bout, side: Side, own: Tap, replies: [Tap]) -> Int {
   claim never panics
   claim result == exact_total(bout, side, own, replies)
 
-  var sum = 0
-  for at, reply in replies {
-    invariant sum == exact_total(bout, side, own, replies[..at]) and sum.abs() <= at * win
-
-    sum += payoff(bout, side, own, reply)
-  }
-
-  sum
+  replies.sum(reply => payoff(bout, side, own, reply))
 }
 
 proof fn outclassed_totals_less(bout: Bout, side: Side, tap: Tap, other: Tap, replies: [Tap]) {

@@ -82,7 +82,6 @@ pub fn fight(west: Rival, east: Rival, edit rng: Rng) -> Bout uses nothing {
   var bout = Bout(west.stance(), east.stance())
   while not bout.is_over() {
     invariant bout.exchanges == spar.calls.size
-    invariant bout.stance(:west) == west.stance() and bout.stance(:east) == east.stance()
     invariant (last spar returned latest and bout == latest)
       or (spar never called and bout == Bout(west.stance(), east.stance()))
 

@@ -1,5 +1,5 @@
 // Points, ranks and the title, all worked out from the list of bouts that have been fought.
-import ./bout { Bout, Verdict, verdict_mirrors }
+import ./bout { Bout, Verdict }
 import ./schedule { Pairing, Wrestler, wrestlers }
 import ./taps { Side }
 
@@ -30,8 +30,6 @@ pub proof fn meeting_mirrors(
 ) {
   require bout.verdict() == verdict, bout.mirrored().verdict() == swapped
   claim Meeting(pairing, swapped, side.other()) == Meeting(pairing, verdict, side)
-
-  verdict_mirrors(bout)
 }
 
 // The scoring, in the terms that the player is told.
