@@ -31,3 +31,16 @@ status=0
 test "$status" = 1
 grep -q '^wrestlers: ' errors
 test "$(grep -c Goodbye out)" = 0
+
+# Tournaments follow one another, with extreme cuts. Taps also answer the pauses.
+for cut in '1 1 1' '10 1 1' '1 10 1' '1 1 10' '2 5 5'; do
+  printf 'tournament\n%s\n' "$cut"
+  for _ in $(seq 1 32); do printf '%s\n' a1 b1 a2; done
+done > moves
+"$PROGRAM" --seed 1 < moves > out
+test "$(grep -c '^Rank ' out)" = 35
+test "$(grep -c '^You (@) take' out)" = 30
+test "$(grep -cE '^The [A-Za-z]+ (beats the|and the [A-Za-z]+ draw)' out)" = 75
+test "$(grep -cE ' the champion|^The title is shared' out)" = 5
+test "$(grep -c '^It had studied' out)" = "$(($(grep -c '^You tap' out) - 25))"
+test "$(grep -c '^Score:' out)" = 0
