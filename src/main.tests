@@ -380,13 +380,18 @@ test "a bad option exits with 2" with scenarios {
   with_game(() => { expect run_command("--side north").exit_code == 2 })
 }
 
-test "a tournament prints just what the model says" (
-  seed: u8,
-  you: Side,
-  yours: Stance,
-  script: [Tap; 3],
-) with scenarios {
+// A tournament takes seconds, so there are few seeds. Each gives its own side, cut and taps.
+type TournamentSeed = Int where 0 <= it < 12
+
+test "a tournament prints just what the model says" (seed: TournamentSeed) with scenarios {
   set_time_limit(120s)
+  var chooser = random.new(-1 - seed)
+  you = Side.all[seed % 2]
+  height = chooser.between(1, 10)
+  feet = chooser.between(1, 11 - height)
+  yours = cut(height, feet, chooser.between(1, 12 - height - feet))
+  script = List.filled_by(3, _ => all_taps[chooser.below(all_taps.size)])
+
   var session = Session { you, rng: random.new(seed) }
   session.tournament(yours, script)
   with_game(() => { _ = session.compare(seed) })

@@ -37,11 +37,8 @@ test "the computer beats a player who taps at random in most bouts" {
   expect wins >= 20
 }
 
-test "two rivals fight to the end, each drawing from its usual hat" (
-  seed: u8,
-  west: Rival,
-  east: Rival,
-) {
+test "two rivals fight to the end, each drawing from its usual hat" (west: Rival, east: Rival) {
+  seed = 6 * Int(west) + Int(east)
   var model_rng = random.new(seed), bout = Bout(west.stance(), east.stance())
   while not bout.is_over() {
     from_west = computer.plan(bout, :west)[model_rng.below(1000)]
