@@ -50,10 +50,11 @@
 ## Other rules of a tournament
 - `tournament`, in any case, starts one at the cut question. It asks for one cut, which I keep. In a
   bout or a tournament the word is a mistyped line. The help explains the points and the studying.
-- The wrestlers are 1 me, 2 the Ox, 3 the Crane, 4 the Pagoda, 5 the Mantis, 6 the Tortoise and 7 the
-  Crab. On day D of seven, two meet if their numbers add up to D + 1 or D + 8, and one rests.
-- A day prints who rests, my bout, a line for each other bout by its lower number, and the standings.
-  Days 1 to 6 end in a pause, where any line but `help` or `quit` goes on, even `tournament`.
+- The wrestlers are 1 me, 2 the Ox, 3 the Crane, 4 the Pagoda, 5 the Mantis, 6 the Tortoise and 7
+  the Crab. On day D of seven, two meet if their numbers add up to D + 1 or D + 8, and one rests.
+- A day prints who rests, my bout, a line for each other bout by its lower number, and the
+  standings. Days 1 to 6 end in a pause, where any line but `help` or `quit` goes on, even
+  `tournament`.
 - The other bouts are really played, with the lower number on the west side whichever side is mine,
   and with no studying. A fall in the 15th exchange is a win "in exchange 15". A draw's line is the
   same whether both fell or the judges tied, and names the lower number first.
@@ -70,5 +71,5 @@
 - That tap gets 50 tickets for each day gone by. The rest are shared in the proportions of the hat
   that it would have used in a single bout, so the favored tap gets its share of those too. The
   tickets left over by rounding down go to the largest remainders.
-- The "It had studied" line comes right after the odds. It gives my five taps, oldest first, and only
-  the tickets that came of studying.
+- The "It had studied" line comes right after the odds. It gives my five taps, oldest first, and
+  only the tickets that came of studying.

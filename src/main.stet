@@ -294,6 +294,8 @@ fn play_tournament(you: Side, edit rng: Rng) {
   Console.print("A tournament begins. You'll keep one wrestler for all {last_day} days.")
   yours = ask_stance()
   var played = List<Tap>(), meetings = List<Meeting>()
+
+  // With `..=`, the invariants wouldn't be known to hold after the last day.
   for day in 1..last_day + 1 {
     invariant played == typed_taps() and meetings == fought() and play_day.calls.size == day - 1
     invariant every pairing: Pairing {
