@@ -1,5 +1,10 @@
 # Notes
 
+## Open question
+- Should a hint be given when all 1,000 tickets are on one tap? "Expect C3 (100.0%)" would show me
+  the computer's tap before I've made mine, which rule 8 forbids. So for now that hint is refused,
+  and none is used. Any other hint is given, even at 99.9%.
+
 ## Rules that must always hold
 1. No wrestler uses more paper than the allowance, and any cut that fits is accepted.
 2. The computer picks its tap without seeing mine.
@@ -21,7 +26,10 @@
 14. A rival studies only taps that have already been played. Every rule above holds in tournaments
     too, and swapping sides gives the same results and standings.
 15. Until I start a tournament, every seed plays as it did before there were any, apart from the
-    help.
+    help and hints.
+16. Asking for a hint changes nothing else. With the same seed, cuts and taps, every other line is
+    the same, apart from the repeated question.
+17. The odds in a hint are the ones that I'm shown after I tap.
 
 ## Other rules
 - The game is one person against the computer. No game for two people is wanted.
@@ -73,3 +81,15 @@
   tickets left over by rounding down go to the largest remainders.
 - The "It had studied" line comes right after the odds. It gives my five taps, oldest first, and
   only the tickets that came of studying.
+
+## Other rules of hints
+- `hint`, in any case, prints one line at the tap question, which is then asked again. It costs no
+  turn, and isn't a tap that a rival studies. At the other questions it's a line like any other. The
+  help tells of hints in two lines.
+- "Expect" is the tap that the "Its odds were" line will list first, with any studying counted in.
+- "Try" is my tap with the highest total against all 1,000 tickets, by the computer's scoring seen
+  from my side. Among equals it's the nearest to my own end, and then the softest.
+- Each bout has three hints, and none are carried over. Asking again in the same exchange repeats
+  the line, and uses none. After the third, a later exchange gets "No hints left in this bout."
+- If I have a hint left but every ticket is on one tap, the line is "No hint this time, as it would
+  give away the computer's tap. You haven't used one."
