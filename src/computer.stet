@@ -147,7 +147,7 @@ spec fn exact_total(bout: Bout, side: Side, own: Tap, replies: [Tap]) -> Int {
 }
 
 fn total(bout: Bout, side: Side, own: Tap, replies: [Tap]) -> Int {
-  require not bout.is_over(), replies.size <= 15
+  require not bout.is_over(), replies.size <= ticket_count
   claim never panics
   claim result == exact_total(bout, side, own, replies)
 
@@ -212,6 +212,14 @@ pub fn best_answer(bout: Bout, side: Side, study: Study) -> Tap {
   }
 
   taps[best]
+}
+
+// The tap with the highest total against every ticket in the opponent's hat. Among equals it takes
+// the nearest to its own end, and then the softest.
+pub fn best_against(bout: Bout, side: Side, hat: [Tap]) -> Tap {
+  require not bout.is_over(), hat.size == ticket_count
+
+  choices(side).max_by(own => total(bout, side, own, hat)) else panic("there are no taps")
 }
 
 // Returns the hat that the computer draws its tap from.

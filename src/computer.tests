@@ -158,3 +158,42 @@ test "the answer gets its tickets, and the rest keep their proportions and mirro
   swapped = Study { ..study, taps: habit.map(tap => tap.mirrored()) }
   expect plan(bout.mirrored(), :west, swapped) == hat.map(tap => tap.mirrored())
 }
+
+// A plain version, which tries the taps outward from this side's own end and keeps the first best.
+fn plain_best_against(bout: Bout, side: Side, hat: [Tap]) -> Tap {
+  order = match side {
+    :west => tap_list("A1 A2 A3 B1 B2 B3 C1 C2 C3 D1 D2 D3 E1 E2 E3")
+    :east => tap_list("E1 E2 E3 D1 D2 D3 C1 C2 C3 B1 B2 B3 A1 A2 A3")
+  }
+
+  sums = order.map(own => all_taps.sum(reply => {
+    taps = if side == :west {
+      Taps { west: own, east: reply }
+    } else {
+      Taps { west: reply, east: own }
+    }
+
+    hat.count(ticket => ticket == reply) * worth(bout.after(taps), side)
+  }))
+
+  order[sums.find_where(sum => sums.all(other => other <= sum)) else panic("there's no best")]
+}
+
+test "the best tap against a hat is the plain version's" (
+  west: Stance,
+  east: Stance,
+  script: List<Taps>,
+  side: Side,
+) {
+  bout = played(west, east, script)
+  hat = plan(bout, side.other())
+  expect best_against(bout, side, hat) == plain_best_against(bout, side, hat)
+}
+
+// In the last exchange, many taps win against a hat that holds just one.
+test "among equals, the best tap is the nearest to its own end, and then the softest" {
+  bout = played(cut(4, 4, 4), cut(4, 4, 4), List.filled(14, pair("A1", "E1")))
+  side = each(Side.all)
+  hat = List.filled(1000, each(all_taps))
+  expect best_against(bout, side, hat) == plain_best_against(bout, side, hat)
+}
