@@ -1,6 +1,7 @@
 // Puts a bout into words, for the player on the side `you`.
 import ./bout { Bout, Verdict }
 import ./figure { Fall }
+import ./hints { Coaching, hints_per_bout }
 import ./ring { Ring }
 import ./rivals { Lesson, Pick }
 import ./stance { Stance }
@@ -85,6 +86,21 @@ fn odds(hat: [Tap]) -> Text {
   claim last shares(counted) returned _ and counted == hat
 
   shares(hat).map(share => "{share.tap.label()} {percentage(share.tickets, hat.size)}").join(", ")
+}
+
+pub fn hint(coaching: Coaching, hat: [Tap]) -> Text {
+  require not hat.is_empty()
+
+  match coaching {
+    :given(given) => {
+      likeliest = shares(hat)[0]
+      "Hint {given.number} of {hints_per_bout}: expect {likeliest.tap.label()} "
+        + "({percentage(likeliest.tickets, hat.size)}), and try {given.suggestion.label()}."
+    }
+    :none_left => "No hints left in this bout."
+    :would_give_away =>
+      "No hint this time, as it would give away the computer's tap. You haven't used one."
+  }
 }
 
 fn studied(lesson: Lesson) -> Text {

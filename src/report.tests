@@ -1,4 +1,5 @@
 import ./helpers { pair, repeated, tap, tap_list }
+import ./hints { Hint }
 import ./stance { cut }
 import ./study { Study }
 
@@ -33,6 +34,25 @@ test "the printed odds read back as the hat" (hat: [Tap; 1000]) {
   }
 
   expect read_back.sorted_by(ticket => ticket.label()) == hat.sorted_by(ticket => ticket.label())
+}
+
+fn second_hint(hat: [Tap]) -> Text { hint(:given(Hint { number: 2, suggestion: tap("D1") }), hat) }
+
+test "a hint expects the likeliest tap, and among equals the first in the hat" {
+  expect second_hint(tap_list("A1 E3 E3 B2 E3")) == "Hint 2 of 3: expect E3 (60.0%), and try D1."
+  expect second_hint(tap_list("A1 E3 B2 B2 E3")) == "Hint 2 of 3: expect E3 (40.0%), and try D1."
+  expect second_hint(tap_list("A1 B2 E3 B2 E3")) == "Hint 2 of 3: expect B2 (40.0%), and try D1."
+}
+
+test "a hint's tap and odds are the first that the odds list" (hat: [Tap; 1000]) {
+  (label, some(percent)) = odds(hat).cut(',').0.cut(' ') else panic("no percentage")
+  expect second_hint(hat) == "Hint 2 of 3: expect {label} ({percent}), and try D1."
+}
+
+test "a refused hint says why, and names no tap" (only: Tap) {
+  expect hint(:none_left, [only]) == "No hints left in this bout."
+  expect hint(:would_give_away, [only])
+    == "No hint this time, as it would give away the computer's tap. You haven't used one."
 }
 
 test "the opening state, from the east side" {

@@ -1,0 +1,27 @@
+// Coaches the player. It works from the bout and the computer's hat, and is never given the tap
+// that the computer has drawn.
+import ./bout { Bout }
+import ./computer
+import ./strategy { ticket_count }
+import ./taps { Side, Tap }
+
+pub const hints_per_bout = 3
+
+pub type HintsUsed = Int where 0 <= it <= hints_per_bout
+
+// `number` counts the bout's hints from 1.
+pub data Hint { number: HintsUsed, suggestion: Tap }
+
+pub type Coaching = given(Hint) | none_left | would_give_away
+
+// `used` is how many hints were given in this bout's earlier exchanges. So asking again in one
+// exchange gets the same answer.
+pub fn coach(bout: Bout, you: Side, hat: [Tap], used: HintsUsed) -> Coaching uses nothing {
+  require not bout.is_over(), hat.size == ticket_count
+
+  if used == hints_per_bout { return :none_left }
+
+  // If every ticket is on one tap, the likeliest tap is sure to be the one that was drawn.
+  if hat.all(ticket => ticket == hat[0]) { return :would_give_away }
+  :given(Hint { number: used + 1, suggestion: computer.best_against(bout, you, hat) })
+}

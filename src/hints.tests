@@ -1,0 +1,25 @@
+import ./helpers { tap }
+import ./stance { cut }
+
+fn opening() -> Bout { Bout(cut(5, 4, 3), cut(3, 6, 3)) }
+
+test "hints are numbered from 1 to 3, and then there are none left" {
+  hat = computer.plan(opening(), :east)
+  expect [0, 1, 2, 3].map(used => coach(opening(), :west, hat, used)) == [
+    Coaching.given(Hint { number: 1, suggestion: tap("D2") }),
+    :given(Hint { number: 2, suggestion: tap("D2") }),
+    :given(Hint { number: 3, suggestion: tap("D2") }),
+    :none_left,
+  ]
+}
+
+test "there's no hint when every ticket is on one tap" (only: Tap, used: HintsUsed) {
+  expect coach(opening(), :west, List.filled(1000, only), used)
+    == if used == 3 { :none_left } else { :would_give_away }
+}
+
+test "one ticket on another tap is doubt enough for a hint" {
+  var hat = List.filled(1000, tap("C3"))
+  hat[each(0, 500, 999)] = tap("C2")
+  expect coach(opening(), :west, hat, 0) is :given(_)
+}
