@@ -6,6 +6,7 @@ import random { Rng }
 import ./bout { Bout, Verdict }
 import ./bulletin
 import ./computer
+import ./hints { HintsUsed }
 import ./picture
 import ./prompts { Quit, ask_entry, ask_stance, ask_tap, pause_before }
 import ./report
@@ -71,7 +72,14 @@ fn start_bout(you: Side, yours: Stance, rival: Rival) -> Bout {
 spec fn typed_taps() -> [Tap] { ask_tap.calls.filter_map(call => call.result) }
 
 // `played` is your taps so far, which the computer studies if this is a day of a tournament.
-fn play_exchange(bout: Bout, you: Side, day: Day?, edit played: List<Tap>, edit rng: Rng) -> Bout {
+fn play_exchange(
+  bout: Bout,
+  you: Side,
+  day: Day?,
+  edit played: List<Tap>,
+  edit hints_used: HintsUsed,
+  edit rng: Rng,
+) -> Bout {
   require not bout.is_over()
 
   // The computer picks for its own side before any input is read, and that's the tap it plays.
@@ -108,7 +116,7 @@ fn play_exchange(bout: Bout, you: Side, day: Day?, edit played: List<Tap>, edit 
   claim if succeeds { print_lines.calls.size == 1 }
 
   pick = pick_tap(bout, you.other(), study_of(played, day), edit rng)
-  yours = ask_tap(bout)
+  yours = ask_tap(bout, you, pick.hat, edit hints_used)
   played.push(yours)
   print_lines(report.showdown(yours, pick))
   bout.after(Taps.of(you, yours, pick.tap))
@@ -159,7 +167,7 @@ fn play_bout(
 
   claim if succeeds { played == old played + typed_taps() }
 
-  var bout = start_bout(you, yours, rival)
+  var bout = start_bout(you, yours, rival), hints_used: HintsUsed = 0
   loop {
     invariant is_current(bout) and play_exchange.calls.size == bout.exchanges
     invariant played == old played + typed_taps()
@@ -170,7 +178,7 @@ fn play_bout(
       return verdict
     }
 
-    bout = play_exchange(bout, you, day, edit played, edit rng)
+    bout = play_exchange(bout, you, day, edit played, edit hints_used, edit rng)
   }
 }
 

@@ -575,3 +575,156 @@ test "single bouts and tournaments keep nothing of each other's" with scenarios 
     }
   })
 }
+
+fn tap_prompt(exchange: Int) -> Text {
+  "Exchange {exchange} of 15. The computer has chosen. Your tap?"
+}
+
+// Plays a game whose answers are separated by commas.
+fn game_of(arguments: Str, answers: Str) -> Text {
+  transcript(arguments, answers.replace(", ", "\n"))
+}
+
+fn hints_in(output: Str) -> List<Text> { lines_with(after_help(output), ["Hint ", "No hint"]) }
+
+// Leaves out each answer to `hint`, and the question that's asked again after it.
+fn without_hints(output: Str) -> Text {
+  var rest: Text = output
+  for hint in hints_in(output) {
+    (before, some(after)) = rest.cut_text("{hint}\n") else panic("the hint is gone")
+    question = before.lines().last() else panic("nothing was asked")
+    rest = before + (after.strip_prefix("{question}\n") else panic("it wasn't asked again"))
+  }
+
+  rest
+}
+
+test "a hint is one line, and asking again repeats it" with scenarios {
+  with_game(() => {
+    output = game_of("--seed 1", "5 4 3, hint, HINT, B2")
+    expect output.contains(
+      [
+        tap_prompt(1),
+        "Hint 1 of 3: expect C3 (52.8%), and try D2.",
+        tap_prompt(1),
+        "Hint 1 of 3: expect C3 (52.8%), and try D2.",
+        tap_prompt(1),
+        "You tap B2. The computer taps C3.",
+        "Its odds were C3 52.8%, E1 43.0%, B3 2.1%, E2 1.1%, A1 0.5%, D3 0.3%, E3 0.1%, B2 0.1%.",
+      ].join("\n")
+    )
+    expect without_hints(output) == game_of("--seed 1", "5 4 3, B2")
+  })
+}
+
+test "a bout has three hints" with scenarios {
+  with_game(() => {
+    output = game_of("--seed 1", "5 4 3, hint, HINT, B2, hint, A1, hint, hint, A1, hint")
+    expect hints_in(output)[2..] == [
+      "Hint 2 of 3: expect E2 (61.3%), and try C1.",
+      "Hint 3 of 3: expect C3 (56.7%), and try A2.",
+      "Hint 3 of 3: expect C3 (56.7%), and try A2.",
+      "No hints left in this bout.",
+    ]
+    expect output.ends_with("No hints left in this bout.\n{tap_prompt(4)}\nGoodbye.\n")
+  })
+}
+
+test "hints are mirrored from the east" with scenarios {
+  with_game(() => {
+    expect hints_in(game_of("--seed 1 --side east", "5 4 3, hint, D2, hint")) == [
+      "Hint 1 of 3: expect C3 (52.8%), and try B2.",
+      "Hint 2 of 3: expect A2 (61.3%), and try C1.",
+    ]
+  })
+}
+
+test "a hint can be ignored, and another kept for the last exchange" with scenarios {
+  typed = "2 5 5, hint, A1, B1, A1, B2, D1, B2, D1, A2, A1, B2, A1, B2, B2, A1, hint, B2"
+  with_game(() => {
+    output = game_of("--seed 1", typed)
+    expect hints_in(output) == [
+      "Hint 1 of 3: expect E2 (43.1%), and try C3.",
+      "Hint 2 of 3: expect E1 (18.2%), and try A2.",
+    ]
+    expect lines_with(output, ["You tap"])[0] == "You tap A1. The computer taps C2."
+    expect output.contains("further: you, by 18.563 mm. You win!\n")
+    expect without_hints(output) == game_of("--seed 1", typed.replace("hint, ", ""))
+  })
+}
+
+test "a hint counts the studying in, and changes nothing in a tournament" with scenarios {
+  set_time_limit(120s)
+  with_game(() => {
+    plain = transcript("--seed 1", whole_tournament("1 5 6", "A2"))
+
+    // Each pause and each exchange takes one line.
+    var typed = whole_tournament("1 5 6", "A2").lines().map(line => copy line)
+    for day in [5, 4] {
+      earlier = plain.cut_text("Day {day} of 7").0
+      typed.insert(2 + earlier.count("Ready for day") + earlier.count("You tap"), "hint")
+    }
+
+    output = transcript("--seed 1", typed.join("\n"))
+    expect day_of(output, 4)
+      .contains("Hint 1 of 3: expect C1 (64.0%), and try C3.\n{tap_prompt(1)}")
+    expect lines_with(day_of(output, 5), ["Hint", "It had"])[..2] == [
+      "Hint 1 of 3: expect C2 (42.1%), and try C3.",
+      "It had studied A2 A2 A2 A2 A2, and put 200 tickets on B3.",
+    ]
+    expect without_hints(output) == plain
+  })
+}
+
+test "only the word hint, at the tap question, asks for one" with scenarios {
+  cut_advice = "Type three whole numbers that add up to 12 or less, such as 4 4 4."
+  with_game(() => {
+    output = game_of("--seed 1", "hint, tournament, hint, 4 4 4, hint, hints")
+    expect lines_with(after_help(output), ["?", "Type ", "Hint", "No hint"]) == [
+      cut_prompt,
+      cut_advice,
+      cut_prompt,
+      cut_prompt,
+      cut_advice,
+      cut_prompt,
+      "Ready for day 2?",
+      tap_prompt(1),
+      "Type a spot from A to E and a strength from 1 to 3, such as B2.",
+      tap_prompt(1),
+    ]
+  })
+}
+
+const gives_away =
+  "No hint this time, as it would give away the computer's tap. You haven't used one."
+
+test "a hint that would show the computer's tap is refused, and none is used" with scenarios {
+  nine_taps = "A1, A1, C1, C2, A2, B2, A1, C2, A2"
+  with_game(() => {
+    output = game_of("--seed 33", "5 4 3, {nine_taps}, hint, hint, B2, hint, C1, hint, B1")
+    expect lines_with(output, ["Its odds"])[9..] == [
+      "Its odds were D3 100.0%.",
+      "Its odds were D3 99.9%, B3 0.1%.",
+      "Its odds were D3 100.0%.",
+    ]
+    expect hints_in(output).map(line => copy line.cut_text(", and try").0)
+      == [gives_away, gives_away, "Hint 1 of 3: expect D3 (99.9%)", gives_away]
+  })
+}
+
+test "help or a mistake between two askings uses no second hint" with scenarios {
+  with_game(() => {
+    expect hints_in(game_of("--seed 1", "5 4 3, hint, z9, help,  Hint , B2, hint")) == [
+      "Hint 1 of 3: expect C3 (52.8%), and try D2.",
+      "Hint 1 of 3: expect C3 (52.8%), and try D2.",
+      "Hint 2 of 3: expect E2 (61.3%), and try C1.",
+    ]
+  })
+}
+
+test "the help tells of hints" with scenarios {
+  with_game(() => {
+    output = transcript("", "")
+    expect output.contains("type hint instead of a tap") and output.contains("3 in each bout")
+  })
+}

@@ -3,9 +3,12 @@ import io
 import system
 import ./answers { Entry }
 import ./bout { Bout, max_exchanges }
+import ./hints { HintsUsed, coach, hints_per_bout }
+import ./report
 import ./schedule { Day }
 import ./stance { Stance, allowance }
-import ./taps { Tap }
+import ./strategy { ticket_count }
+import ./taps { Side, Tap }
 
 // The player typed "quit", or the input ended.
 pub data Quit {}
@@ -24,6 +27,8 @@ const help = """
     A tap slides and tilts BOTH wrestlers away from it, and fades with distance.
     The two taps add up, so a charge can become a fall if the computer joins in.
     You can lean forward past your limit, but only while he holds you up.
+  Hint: type hint instead of a tap, for the computer's likeliest tap and one
+    to try against its odds. You get {hints_per_bout} in each bout, and they cost no turn.
   Tournament: type tournament instead of a cut, and fight all six rivals with
     one wrestler. A win is 2 points and a draw 1. The most points take the title.
     Rivals study your last five taps and favor the best answer, more each day.
@@ -72,12 +77,22 @@ pub fn ask_stance() -> Stance {
   }
 }
 
-pub fn ask_tap(bout: Bout) -> Tap {
+// `hat` is all of the computer's tickets, for a hint. It doesn't tell which of them was drawn.
+pub fn ask_tap(bout: Bout, you: Side, hat: [Tap], edit hints_used: HintsUsed) -> Tap {
+  require not bout.is_over(), hat.size == ticket_count
   claim if succeeds { last answers.parse_tap returned typed and result == typed }
 
+  used_earlier = hints_used
   loop {
     answer =
       ask("Exchange {bout.exchanges + 1} of {max_exchanges}. The computer has chosen. Your tap?")
+    if answer == "hint" {
+      coaching = coach(bout, you, hat, used_earlier)
+      if coaching is :given(hint) { hints_used = hint.number }
+      Console.print(report.hint(coaching, hat))
+      continue
+    }
+
     return answers.parse_tap(answer) catch mistake {
       Console.print(mistake.advice)
       continue
