@@ -1,4 +1,4 @@
-import ./helpers { pair, played, replayed, tap_list }
+import ./helpers { pair, plain_best_against, played, replayed, tap_list }
 import ./stance { Stance, cut }
 import ./schedule
 
@@ -157,26 +157,6 @@ test "the answer gets its tickets, and the rest keep their proportions and mirro
 
   swapped = Study { ..study, taps: habit.map(tap => tap.mirrored()) }
   expect plan(bout.mirrored(), :west, swapped) == hat.map(tap => tap.mirrored())
-}
-
-// A plain version, which tries the taps outward from this side's own end and keeps the first best.
-fn plain_best_against(bout: Bout, side: Side, hat: [Tap]) -> Tap {
-  order = match side {
-    :west => tap_list("A1 A2 A3 B1 B2 B3 C1 C2 C3 D1 D2 D3 E1 E2 E3")
-    :east => tap_list("E1 E2 E3 D1 D2 D3 C1 C2 C3 B1 B2 B3 A1 A2 A3")
-  }
-
-  sums = order.map(own => all_taps.sum(reply => {
-    taps = if side == :west {
-      Taps { west: own, east: reply }
-    } else {
-      Taps { west: reply, east: own }
-    }
-
-    hat.count(ticket => ticket == reply) * worth(bout.after(taps), side)
-  }))
-
-  order[sums.find_where(sum => sums.all(other => other <= sum)) else panic("there's no best")]
 }
 
 test "the best tap against a hat is the plain version's" (

@@ -1,8 +1,9 @@
 import ./bout { Bout, Verdict }
+import ./computer { worth }
 import ./schedule { Pairing, pairings }
 import ./stance { Stance }
 import ./standings { Meeting }
-import ./taps { Tap, Taps, all_taps }
+import ./taps { Side, Tap, Taps, all_taps }
 
 pub fn tap(label: Str) -> Tap {
   all_taps.first_where(each => each.label() == label) else panic("no such tap")
@@ -35,6 +36,27 @@ pub fn replayed(west: Stance, east: Stance, moves: Str) -> Bout {
   var bout = Bout(west, east)
   for move in moves.words() { bout = bout.after(pair(move[..2], move[3..])) }
   bout
+}
+
+// A plain version of computer.best_against. It tries the taps outward from this side's own end, and
+// keeps the first of the best.
+pub fn plain_best_against(bout: Bout, side: Side, hat: [Tap]) -> Tap {
+  order = match side {
+    :west => tap_list("A1 A2 A3 B1 B2 B3 C1 C2 C3 D1 D2 D3 E1 E2 E3")
+    :east => tap_list("E1 E2 E3 D1 D2 D3 C1 C2 C3 B1 B2 B3 A1 A2 A3")
+  }
+
+  sums = order.map(own => all_taps.sum(reply => {
+    taps = if side == :west {
+      Taps { west: own, east: reply }
+    } else {
+      Taps { west: reply, east: own }
+    }
+
+    hat.count(ticket => ticket == reply) * worth(bout.after(taps), side)
+  }))
+
+  order[sums.find_where(sum => sums.all(other => other <= sum)) else panic("there's no best")]
 }
 
 table reflection(ink: u8) -> u8 {

@@ -1,7 +1,7 @@
 // These tests run the real main on a simulated machine.
 import server/scenarios { run_command, start_command, wait }
 import ./computer
-import ./helpers { reflected, tap }
+import ./helpers { plain_best_against, reflected, tap, tap_list }
 import ./rivals { Rival }
 import ./stance { Stance, cut }
 import ./study { Study }
@@ -34,6 +34,7 @@ type Session {
   lines: List<Text> = [],
   day: Int? = none,        // in a tournament
   latest: List<Tap> = [],  // up to five of your taps in this tournament
+  asks: List<Int> = [0],   // how often you type hint in each exchange, over and over
 }
 
 fn Session.show(edit self, bout: Bout) {
@@ -41,6 +42,10 @@ fn Session.show(edit self, bout: Bout) {
 }
 
 const cut_prompt = "Cut a wrestler from 12 squares of paper. Height, feet and arms?"
+
+fn tap_prompt(exchange: Int) -> Text {
+  "Exchange {exchange} of 15. The computer has chosen. Your tap?"
+}
 
 fn Session.ask_for_cut(edit self) { @lines += ["", cut_prompt] }
 
@@ -51,6 +56,34 @@ fn Session.single_bout(edit self, yours: Stance, script: [Tap]) -> Verdict {
   @fight(yours, rival, script)
 }
 
+const gives_away =
+  "No hint this time, as it would give away the computer's tap. You haven't used one."
+
+// Types `hint` as often as is wanted in this exchange, and returns whether one was used.
+fn Session.ask_for_hints(edit self, bout: Bout, hat: [Tap], used: Int) -> Bool {
+  times = @asks[bout.exchanges % @asks.size]
+  if times == 0 { return false }
+
+  odds = report.showdown(hat[0], rivals.Pick { tap: hat[0], hat })[1]
+  [label, percent, ..] = odds.trim_prefix("Its odds were ").words().list() else panic("no odds")
+  is_given = used < 3 and percent != "100.0%."
+  line: Text = if is_given {
+    "Hint {used + 1} of 3: expect {label} ({percent.trim_suffix(",")}), "
+      + "and try {plain_best_against(bout, @you, hat).label()}."
+  } else if used == 3 {
+    "No hints left in this bout."
+  } else {
+    gives_away
+  }
+
+  for _ in 0..times {
+    @typed.push("hint")
+    @lines += [line, tap_prompt(bout.exchanges + 1)]
+  }
+
+  is_given
+}
+
 // Plays a bout to its end, making the taps in turn, over and over.
 fn Session.fight(edit self, yours: Stance, rival: Rival, script: [Tap]) -> Verdict {
   its = cut(rival.height, rival.feet, rival.arms) catch _ { panic("the rival doesn't fit") }
@@ -59,6 +92,7 @@ fn Session.fight(edit self, yours: Stance, rival: Rival, script: [Tap]) -> Verdi
 
   is_west = @you == :west
   var bout = if is_west { Bout(yours, its) } else { Bout(its, yours) }
+  var hints_used = 0
   @show(bout)
   for exchange in 1..=15 {
     its_side: Side = if is_west { :east } else { :west }
@@ -71,7 +105,8 @@ fn Session.fight(edit self, yours: Stance, rival: Rival, script: [Tap]) -> Verdi
     hat = computer.plan(bout, its_side, lesson?.study)
     drawn = hat[@rng.below(1000)]
     own = script[(exchange - 1) % script.size]
-    @lines.push("Exchange {exchange} of 15. The computer has chosen. Your tap?")
+    @lines.push(tap_prompt(exchange))
+    if @ask_for_hints(bout, hat, hints_used) { hints_used += 1 }
     @typed.push(own.label())
     @lines += report.showdown(own, rivals.Pick { tap: drawn, hat, lesson })
     @latest.push(own)
@@ -576,16 +611,12 @@ test "single bouts and tournaments keep nothing of each other's" with scenarios 
   })
 }
 
-fn tap_prompt(exchange: Int) -> Text {
-  "Exchange {exchange} of 15. The computer has chosen. Your tap?"
-}
-
 // Plays a game whose answers are separated by commas.
 fn game_of(arguments: Str, answers: Str) -> Text {
   transcript(arguments, answers.replace(", ", "\n"))
 }
 
-fn hints_in(output: Str) -> List<Text> { lines_with(after_help(output), ["Hint ", "No hint"]) }
+fn hints_in(output: Str) -> List<Text> { lines_with(output, ["Hint ", "No hint"]) }
 
 // Leaves out each answer to `hint`, and the question that's asked again after it.
 fn without_hints(output: Str) -> Text {
@@ -695,9 +726,6 @@ test "only the word hint, at the tap question, asks for one" with scenarios {
   })
 }
 
-const gives_away =
-  "No hint this time, as it would give away the computer's tap. You haven't used one."
-
 test "a hint that would show the computer's tap is refused, and none is used" with scenarios {
   nine_taps = "A1, A1, C1, C2, A2, B2, A1, C2, A2"
   with_game(() => {
@@ -719,6 +747,43 @@ test "help or a mistake between two askings uses no second hint" with scenarios 
       "Hint 1 of 3: expect C3 (52.8%), and try D2.",
       "Hint 2 of 3: expect E2 (61.3%), and try C1.",
     ]
+  })
+}
+
+type Asks = Int where 0 <= it <= 2
+
+test "a session with hints prints just what the model says" (
+  seed: u8,
+  you: Side,
+  cuts: [Stance; 2],
+  script: [Tap; 3],
+  asks: [Asks; 4],
+) with scenarios {
+  set_time_limit(120s)
+  var session = Session { you, rng: random.new(seed), asks: asks.map(times => Int(times)) }
+  var verdicts = List<Verdict>()
+  for yours in cuts {
+    verdicts.push(session.single_bout(yours, script))
+    session.lines.push(report.score(verdicts, you))
+  }
+
+  with_game(() => { _ = session.compare(seed) })
+}
+
+test "each bout of a tournament has its own three hints" with scenarios {
+  set_time_limit(120s)
+  var session = Session { you: each(Side.all), rng: random.new(3), asks: [1, 0, 2] }
+  session.tournament(
+    cut(2, 5, 5),
+    tap_list("A1 B1 A2").map(own => if session.you == :west { own } else { own.mirrored() }),
+  )
+  with_game(() => {
+    output = session.compare(3)
+    for day in 2..=7 {
+      expect hints_in(day_of(output, day))[0].starts_with("Hint 1 of 3")
+    }
+
+    expect output.contains("No hints left") and output.contains(gives_away)
   })
 }
 
