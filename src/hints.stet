@@ -19,6 +19,23 @@ pub type Coaching = given(Hint) | none_left | would_give_away
 pub fn coach(bout: Bout, you: Side, hat: [Tap], used: HintsUsed) -> Coaching uses nothing {
   require not bout.is_over(), hat.size == ticket_count
 
+  // Whichever ticket was drawn, a hint leaves room for it to have been another tap.
+  claim if result is :given(_) {
+    every drawn in hat {
+      any other in hat { other != drawn }
+    }
+  }
+
+  // There are three hints, and only a hat with one tap in it keeps you from having them.
+  claim (result is :none_left) == (used == 3)
+  claim if result is :would_give_away {
+    every ticket in hat { ticket == hat[0] }
+  }
+
+  claim if result is :given(hint) {
+    hint.number == used + 1 and hint.suggestion == computer.best_against(bout, you, hat)
+  }
+
   if used == hints_per_bout { return :none_left }
 
   // If every ticket is on one tap, the likeliest tap is sure to be the one that was drawn.

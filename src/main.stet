@@ -37,9 +37,11 @@ claim never uses ask_stance except [play_tournament]
 claim never uses pause_before except [play_tournament]
 claim never uses ask_tap except [play_exchange]
 
-// Nor can it start a bout, or award the title.
+// Nor can it start a bout, give a hint, or award the title.
 claim never uses play_bout except [play_single_bout, play_meeting]
 claim never uses rivals.fight except [play_meeting]
+claim never uses hints.coach except [ask_tap]
+claim never uses report.hint except [ask_tap]
 claim never uses bulletin.title except [play_tournament]
 
 fn print_lines(lines: [Text]) {
@@ -106,6 +108,17 @@ fn play_exchange(
   claim before ask_tap(shown) { shown == bout }
   claim before print_lines(_) { ask_tap returned _ }
 
+  // A hint is for your side, and goes by the whole hat, whichever ticket was drawn from it.
+  claim before ask_tap(_, side, hat, used) {
+    side == you
+      and hat == computer.plan(bout, you.other(), study_of(old played, day))
+      and last pick_tap returned picked
+      and hat == picked.hat
+      and used == old hints_used
+  }
+
+  claim hints_used == old hints_used + if hints.coach returned :given(_) { 1 } else { 0 }
+
   // Then you're shown the two taps that are played, and the hat that the computer's came from.
   claim before print_lines(lines) {
     last pick_tap returned picked
@@ -126,6 +139,12 @@ fn play_exchange(
 spec fn is_current(bout: Bout) -> Bool {
   (last play_exchange returned latest and bout == latest)
     or (play_exchange never called and last start_bout returned first and bout == first)
+}
+
+// Whether this many hints were used as the last exchange ended, or it's 0 if there's been none.
+spec fn is_hint_count(used: Int) -> Bool {
+  (last play_exchange(_, _, _, _, latest) returned _ and used == latest)
+    or (play_exchange never called and used == 0)
 }
 
 fn play_bout(
@@ -167,10 +186,13 @@ fn play_bout(
 
   claim if succeeds { played == old played + typed_taps() }
 
+  // No hints are used at the start, and each exchange carries on from the last one's count.
+  claim before play_exchange(_, _, _, _, used) { is_hint_count(used) }
+
   var bout = start_bout(you, yours, rival), hints_used: HintsUsed = 0
   loop {
     invariant is_current(bout) and play_exchange.calls.size == bout.exchanges
-    invariant played == old played + typed_taps()
+    invariant played == old played + typed_taps() and is_hint_count(hints_used)
 
     show(bout, you)
     if bout.verdict() is some(verdict) {

@@ -82,8 +82,24 @@ pub fn ask_tap(bout: Bout, you: Side, hat: [Tap], edit hints_used: HintsUsed) ->
   require not bout.is_over(), hat.size == ticket_count
   claim if succeeds { last answers.parse_tap returned typed and result == typed }
 
+  // However often you ask, it's the same request, and what you're told is the coach's answer.
+  claim before coach(seen, side, tickets, used) {
+    seen == bout and side == you and tickets == hat and used == old hints_used
+  }
+
+  claim before report.hint(told, tickets) {
+    last coach returned coaching and told == coaching and tickets == hat
+  }
+
+  claim after report.hint returned line { Console.print(line) called }
+
+  // An exchange uses one hint if any was given, and otherwise none.
+  claim hints_used == old hints_used + if coach returned :given(_) { 1 } else { 0 }
+
   used_earlier = hints_used
   loop {
+    invariant hints_used == used_earlier + if coach returned :given(_) { 1 } else { 0 }
+
     answer =
       ask("Exchange {bout.exchanges + 1} of {max_exchanges}. The computer has chosen. Your tap?")
     if answer == "hint" {

@@ -70,6 +70,7 @@ fn shares(hat: [Tap]) -> List<Share> {
   }
 
   claim every tap in hat { result.any(share => share.tap == tap) }
+  claim every tap in hat { hat.count(ticket => ticket == tap) <= result[0].tickets }
 
   Set.of(hat)
     .keys()
@@ -90,6 +91,15 @@ fn odds(hat: [Tap]) -> Text {
 
 pub fn hint(coaching: Coaching, hat: [Tap]) -> Text {
   require not hat.is_empty()
+
+  // A hint gives the first of the shares that the odds are printed from. A refusal names no tap.
+  claim result == match coaching {
+    :given(given) => "Hint {given.number} of 3: expect {shares(hat)[0].tap.label()} "
+      + "({percentage(shares(hat)[0].tickets, hat.size)}), and try {given.suggestion.label()}."
+    :none_left => "No hints left in this bout."
+    :would_give_away =>
+      "No hint this time, as it would give away the computer's tap. You haven't used one."
+  }
 
   match coaching {
     :given(given) => {
