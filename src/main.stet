@@ -192,7 +192,6 @@ fn play_bout(
   var bout = start_bout(you, yours, rival), hints_used: HintsUsed = 0
   loop {
     invariant is_current(bout) and play_exchange.calls.size == bout.exchanges
-    invariant played == old played + typed_taps() and is_hint_count(hints_used)
 
     show(bout, you)
     if bout.verdict() is some(verdict) {

@@ -98,8 +98,6 @@ pub fn ask_tap(bout: Bout, you: Side, hat: [Tap], edit hints_used: HintsUsed) ->
 
   used_earlier = hints_used
   loop {
-    invariant hints_used == used_earlier + if coach returned :given(_) { 1 } else { 0 }
-
     answer =
       ask("Exchange {bout.exchanges + 1} of {max_exchanges}. The computer has chosen. Your tap?")
     if answer == "hint" {

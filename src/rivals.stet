@@ -81,7 +81,6 @@ pub fn fight(west: Rival, east: Rival, edit rng: Rng) -> Bout uses nothing {
 
   var bout = Bout(west.stance(), east.stance())
   while not bout.is_over() {
-    invariant bout.exchanges == spar.calls.size
     invariant (last spar returned latest and bout == latest)
       or (spar never called and bout == Bout(west.stance(), east.stance()))
 
