@@ -44,3 +44,18 @@ test "$(grep -cE '^The [A-Za-z]+ (beats the|and the [A-Za-z]+ draw)' out)" = 75
 test "$(grep -cE ' the champion|^The title is shared' out)" = 5
 test "$(grep -c '^It had studied' out)" = "$(($(grep -c '^You tap' out) - 25))"
 test "$(grep -c '^Score:' out)" = 0
+
+# Asking for a hint before every tap changes no other line, in bouts with extreme cuts. What's left
+# over after a bout is refused as cuts.
+play_bouts() {
+  for cut in '1 1 1' '10 1 1' '1 10 1' '1 1 10' '2 5 5' '1 5 6' '3 5 4' '5 4 3'; do
+    echo "$cut"
+    for _ in 1 2 3 4 5; do printf "$1%s\n" a1 b1 a2; done
+  done | "$PROGRAM" --seed 1
+}
+play_bouts '' > plain
+play_bouts 'hint\n' > out
+for line in '^Hint 3 of 3' '^No hints left'; do grep -q "$line" out; done
+other_lines() { sed -E '/^(Hint [1-3] of|No hint|Type three whole)/,+1d' "$1"; }
+test "$(other_lines out)" = "$(other_lines plain)"
+test "$(grep -c '^Score:' out)" = 8
