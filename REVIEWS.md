@@ -36,3 +36,38 @@
    - take `hint` for a mistyped tap once two hints were used
    - use up a hint without printing it
    - name the wrong strength for a tap, in hints too
+
+## 2027-01-09, at 536496d (a second look, where the first didn't go)
+**No bug found.** The four questions above are still open.
+
+### What I tried
+- The physics and pictures, judged from the printed lines alone, in 18,000 bouts with random cuts
+  (133,352 pictures). Every fall, lean and distance from the edge agreed with the limits in NOTES.md
+  and the printed sizes. Nobody leaned on an opponent who was out of reach, or fell while he was
+  held up. Both heads were always drawn, and never changed places.
+- The draws in those bouts. Each rival and each tap came up as often as its odds say, within chance.
+- 150 sessions against builds from before hints (6c431a0) and, up to their tournament, from before
+  tournaments (883eaea). Only the help differed.
+- 4,053 studied hats, against the usual hat that a scratch copy printed for the same position. The
+  rest of the tickets always went by largest remainders.
+- This ticket's six cases, and the seeded bouts of the ticket on the judges' line.
+- Whether hints help. With cautious random taps, following them raised wins from 17% to 24% (6,000
+  bouts each). In a copy of the physics, no cut can be sure to win the first exchange against any
+  rival, or be beaten in it for sure.
+- A real terminal: Ctrl-D on an empty line and in mid-line, Ctrl-C, stopping and resuming, the
+  resize signal, arrow keys, non-blocking input, and two minutes idle. Also the extreme seeds.
+
+### For the owner to decide
+5. **Should a hint warn when "try" loses to "expect"?** With `--seed 2`, type `4 2 4`, `hint`. It
+   says "expect B3 (47.4%), and try B3." Type `B3`. The computer taps B3, and you fall and lose in
+   the first exchange, where D1, D2, E1, E2 and E3 were safe against its whole hat. The ticket asks
+   for the best total, which can be a gamble, but the line reads as if "try" answered "expect". Of
+   16,474 hints, 821 named a tap that loses on the spot to the expected one. In 173 of those,
+   another tap couldn't have lost on the spot.
+6. **Should the picture show what the words say?** The words follow the rules in both of these:
+   - A wrestler can lean on one whom he isn't drawn touching. With `--seed 114632`, type `1 2 1`,
+     `C1`, `A3`, `B2`, `A2`, `B1`. The computer's wrestler "stays up only by leaning on his
+     opponent", but his arms pass over your head, and yours end 11 columns short of him. Of 12,983
+     pictures of leaning, 772 had the two at least three columns apart on every row that they share.
+   - One who "steps out of the ring" is nearly always drawn inside it, with his heel on the last
+     `=` (3,590 of 3,830). With `--seed 100151`, type `3 1 8`, `B3`, `A2`.
