@@ -513,6 +513,28 @@ test "at a pause, quit leaves and any other line goes on" with scenarios {
   })
 }
 
+test "a stray q goes on at a pause, and is a mistyped tap" with scenarios {
+  with_game(() => {
+    output = game_of("--seed 1", "tournament, 4 4 4, q, Q, ?, QUIT, B2")
+    expect lines_with(day_of(output, 2), ["?", "Type ", "Make the", "You tap", "Goodbye"]) == [
+      tap_prompt(1),
+      "Type a spot from A to E and a strength from 1 to 3, such as B2.",
+      tap_prompt(1),
+      "Make the other wrestler fall over, or push his heel out of the ring.",
+      tap_prompt(1),
+      "Goodbye.",
+    ]
+  })
+}
+
+test "a stray q is a mistyped cut" with scenarios {
+  advice = "Type three whole numbers that add up to 12 or less, such as 4 4 4."
+  with_game(() => {
+    output = game_of("--seed 1", each("q", "tournament, q"))
+    expect output.ends_with("{cut_prompt}\n{advice}\n{cut_prompt}\nGoodbye.\n")
+  })
+}
+
 test "the word is a mistyped tap in a single bout" with scenarios {
   with_game(() => {
     output = transcript("--seed 1", "4 4 4\ntournament\n")
