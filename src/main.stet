@@ -372,7 +372,16 @@ fn play_next(you: Side, edit rng: Rng) -> Verdict? {
   }
 }
 
+// Whether what was read is the word quit, in any case, or the end of the input.
+spec fn means_quit(input: List<u8>?) -> Bool {
+  line = input else return true
+  line.utf8_lossy().trim().lower_ascii() == "quit"
+}
+
 fn play(you: Side, edit rng: Rng) {
+  // Nothing else that you type, at any question, is taken for quitting.
+  claim (fails Quit) == (last io.read_stdin_line returned line and means_quit(line))
+
   Console.print("PAPER WRESTLERS ON A BOX")
   prompts.print_help()
   var verdicts = List<Verdict>()
