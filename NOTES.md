@@ -26,10 +26,11 @@
 14. A rival studies only taps that have already been played. Every rule above holds in tournaments
     too, and swapping sides gives the same results and standings.
 15. Until I start a tournament, every seed plays as it did before there were any, apart from the
-    help and hints.
+    help, hints and rule 18.
 16. Asking for a hint changes nothing else. With the same seed, cuts and taps, every other line is
     the same, apart from the repeated question.
 17. The odds in a hint are the ones that I'm shown after I tap.
+18. Only `quit`, in any case, and the end of the input quit. `q` is a line like any other.
 
 ## Other rules
 - The game is one person against the computer. No game for two people is wanted.
@@ -61,7 +62,7 @@
 - The wrestlers are 1 me, 2 the Ox, 3 the Crane, 4 the Pagoda, 5 the Mantis, 6 the Tortoise and 7
   the Crab. On day D of seven, two meet if their numbers add up to D + 1 or D + 8, and one rests.
 - A day prints who rests, my bout, a line for each other bout by its lower number, and the
-  standings. Days 1 to 6 end in a pause, where any line but `help` or `quit` goes on, even
+  standings. Days 1 to 6 end in a pause, where any line but `help`, `?` or `quit` goes on, even
   `tournament`.
 - The other bouts are really played, with the lower number on the west side whichever side is mine,
   and with no studying. A fall in the 15th exchange is a win "in exchange 15". A draw's line is the

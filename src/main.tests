@@ -404,7 +404,7 @@ test "each help says how a bout is won, between its first line and the cut" with
 }
 
 test "quit, or the end of the input, ends the game at any question" with scenarios {
-  input = each("", "quit\n4 4 4\nb2\n", "4 4 4\n", "4 4 4\nQ\nb2\n")
+  input = each("", "quit\n4 4 4\nb2\n", "4 4 4\n", "4 4 4\nQuit\nb2\n")
   with_game(() => {
     output = transcript("", input)
     expect output.ends_with("?\nGoodbye.\n") and not output.contains("You tap")

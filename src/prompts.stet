@@ -44,7 +44,7 @@ fn ask(question: Str) -> Text {
     line = io.read_stdin_line(system.no_limit) else fail Quit {}
     answer = line.utf8_lossy().trim().lower_ascii()
     match answer {
-      "quit" | "q" => fail Quit {}
+      "quit" => fail Quit {}
       "help" | "?" => print_help()
       else => return answer
     }
