@@ -675,8 +675,8 @@ test "a bout has three hints" with scenarios {
     output = game_of("--seed 1", "5 4 3, hint, HINT, B2, hint, A1, hint, hint, A1, hint")
     expect hints_in(output)[2..] == [
       "Hint 2 of 3: expect E2 (61.3%), and try C1.",
-      "Hint 3 of 3: expect C3 (56.7%), and try A2.",
-      "Hint 3 of 3: expect C3 (56.7%), and try A2.",
+      "Hint 3 of 3: expect C3 (56.7%), and try A2. Risk of losing at once: 3.0%.",
+      "Hint 3 of 3: expect C3 (56.7%), and try A2. Risk of losing at once: 3.0%.",
       "No hints left in this bout.",
     ]
     expect output.ends_with("No hints left in this bout.\n{tap_prompt(4)}\nGoodbye.\n")
@@ -769,6 +769,38 @@ test "help or a mistake between two askings uses no second hint" with scenarios 
       "Hint 1 of 3: expect C3 (52.8%), and try D2.",
       "Hint 2 of 3: expect E2 (61.3%), and try C1.",
     ]
+  })
+}
+
+test "a hint warns when its tap can lose at once, from either side" with scenarios {
+  (side, label) = each(("west", "B3"), ("east", "D3"))
+  warning = "Hint 1 of 3: expect {label} (47.4%), and try {label}. Risk of losing at once: 47.4%."
+  with_game(() => {
+    output = game_of("--seed 2 --side {side}", "4 2 4, hint, hint, {label}")
+    expect hints_in(output) == [warning, warning] and output.contains("The computer wins.")
+  })
+}
+
+test "a hint is given and counted when nothing can save you" with scenarios {
+  with_game(() => {
+    expect hints_in(game_of("--seed 400026", "3 2 4, D2, A2, hint"))
+      == ["Hint 1 of 3: expect D2 (50.0%), and try A1. Risk of losing at once: 100.0%."]
+  })
+}
+
+test "the judges' decision counts toward a hint's risk" with scenarios {
+  with_game(() => {
+    output = game_of("--seed 1", "2 6 4, " + "A1, ".repeat(14) + "hint, A1")
+    expect hints_in(output)
+      == ["Hint 1 of 3: expect E1 (7.2%), and try A1. Risk of losing at once: 100.0%."]
+    expect output.contains("{time_is_up} the computer, by")
+  })
+}
+
+test "a hint at 99.9% is given, with no warning if its tap can't lose" with scenarios {
+  with_game(() => {
+    expect hints_in(game_of("--seed 400029", "2 4 5, C3, hint"))
+      == ["Hint 1 of 3: expect E1 (99.9%), and try A1."]
   })
 }
 
