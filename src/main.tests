@@ -59,17 +59,32 @@ fn Session.single_bout(edit self, yours: Stance, script: [Tap]) -> Verdict {
 const gives_away =
   "No hint this time, as it would give away the computer's tap. You haven't used one."
 
+// What a hint should add about `own`, going by the odds that are printed after the tap.
+fn warning(bout: Bout, you: Side, own: Tap, odds: Str) -> Text {
+  var tenths = 0
+  for entry in odds.trim_suffix(".").split_text(", ") {
+    (label, some(percent)) = entry.trim_suffix("%").cut(' ') else panic("no percentage")
+    (west, east) = if you == :west { (own, tap(label)) } else { (tap(label), own) }
+    if bout.after(Taps { west, east }).verdict() is some(:won_by(winner)) and winner != you {
+      tenths += percent.replace(".", "").to_int() else panic("not a number")
+    }
+  }
+
+  if tenths == 0 { "" } else { " Risk of losing at once: {tenths / 10}.{tenths % 10}%." }
+}
+
 // Types `hint` as often as is wanted in this exchange, and returns whether one was used.
 fn Session.ask_for_hints(edit self, bout: Bout, hat: [Tap], used: Int) -> Bool {
   times = @asks[bout.exchanges % @asks.size]
   if times == 0 { return false }
 
-  odds = report.showdown(hat[0], rivals.Pick { tap: hat[0], hat })[1]
-  [label, percent, ..] = odds.trim_prefix("Its odds were ").words().list() else panic("no odds")
+  odds = report.showdown(hat[0], rivals.Pick { tap: hat[0], hat })[1].replace("Its odds were ", "")
+  [label, percent, ..] = odds.words().list() else panic("no odds")
   is_given = used < 3 and percent != "100.0%."
   line: Text = if is_given {
-    "Hint {used + 1} of 3: expect {label} ({percent.trim_suffix(",")}), "
-      + "and try {plain_best_against(bout, @you, hat).label()}."
+    best = plain_best_against(bout, @you, hat)
+    "Hint {used + 1} of 3: expect {label} ({percent.trim_suffix(",")}), and try {best.label()}."
+      + warning(bout, @you, best, odds)
   } else if used == 3 {
     "No hints left in this bout."
   } else {
