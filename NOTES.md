@@ -1,10 +1,5 @@
 # Notes
 
-## Open question
-- Should a hint be given when all 1,000 tickets are on one tap? "Expect C3 (100.0%)" would show me
-  the computer's tap before I've made mine, which rule 8 forbids. So for now that hint is refused,
-  and none is used. Any other hint is given, even at 99.9%.
-
 ## Rules that must always hold
 1. No wrestler uses more paper than the allowance, and any cut that fits is accepted.
 2. The computer picks its tap without seeing mine.
@@ -26,11 +21,13 @@
 14. A rival studies only taps that have already been played. Every rule above holds in tournaments
     too, and swapping sides gives the same results and standings.
 15. Until I start a tournament, every seed plays as it did before there were any, apart from the
-    help, hints and rule 18.
+    help, hints (with their warnings) and rule 18.
 16. Asking for a hint changes nothing else. With the same seed, cuts and taps, every other line is
     the same, apart from the repeated question.
 17. The odds in a hint are the ones that I'm shown after I tap.
 18. Only `quit`, in any case, and the end of the input quit. `q` is a line like any other.
+19. A hint warns me exactly when its tap can lose in this exchange, and its risk agrees with the
+    odds that I'm then shown.
 
 ## Other rules
 - The game is one person against the computer. No game for two people is wanted.
@@ -90,7 +87,10 @@
 - "Expect" is the tap that the "Its odds were" line will list first, with any studying counted in.
 - "Try" is my tap with the highest total against all 1,000 tickets, by the computer's scoring seen
   from my side. Among equals it's the nearest to my own end, and then the softest.
+- The risk is the share of the 1,000 tickets, with any studying counted in, against which "try"
+  loses the bout in this exchange. The judges' decision counts, and a draw isn't a loss. It has no
+  bearing on which taps are named, and a hint at 100.0% risk is still given and counted.
 - Each bout has three hints, and none are carried over. Asking again in the same exchange repeats
   the line, and uses none. After the third, a later exchange gets "No hints left in this bout."
 - If I have a hint left but every ticket is on one tap, the line is "No hint this time, as it would
-  give away the computer's tap. You haven't used one."
+  give away the computer's tap. You haven't used one." Any other hint is given, even at 99.9%.

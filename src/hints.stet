@@ -3,16 +3,23 @@
 import ./bout { Bout }
 import ./computer
 import ./strategy { ticket_count }
-import ./taps { Side, Tap }
+import ./taps { Side, Tap, Taps }
 
 pub const hints_per_bout = 3
 
 pub type HintsUsed = Int where 0 <= it <= hints_per_bout
 
-// `number` counts the bout's hints from 1.
-pub data Hint { number: HintsUsed, suggestion: Tap }
+// `number` counts the bout's hints from 1. `risk` is how many of the computer's tickets would make
+// the suggested tap lose the bout in this exchange.
+pub data Hint { number: HintsUsed, suggestion: Tap, risk: Size }
 
 pub type Coaching = given(Hint) | none_left | would_give_away
+
+fn loses_at_once(bout: Bout, you: Side, yours: Tap, its: Tap) -> Bool {
+  require not bout.is_over()
+
+  bout.after(Taps.of(you, yours, its)).verdict() == :won_by(you.other())
+}
 
 // `used` is how many hints were given in this bout's earlier exchanges. So asking again in one
 // exchange gets the same answer.
@@ -36,9 +43,23 @@ pub fn coach(bout: Bout, you: Side, hat: [Tap], used: HintsUsed) -> Coaching use
     hint.number == used + 1 and hint.suggestion == computer.best_against(bout, you, hat)
   }
 
+  // The risk counts every ticket that beats the suggestion. If it's 0, no draw can make you lose.
+  claim if result is :given(hint) {
+    hint.risk == hat.count(ticket => loses_at_once(bout, you, hint.suggestion, ticket))
+  }
+
+  claim if result is :given(hint) {
+    (hint.risk == 0) == every drawn in hat {
+      bout.after(Taps.of(you, hint.suggestion, drawn)).verdict() != :won_by(you.other())
+    }
+  }
+
   if used == hints_per_bout { return :none_left }
 
   // If every ticket is on one tap, the likeliest tap is sure to be the one that was drawn.
   if hat.all(ticket => ticket == hat[0]) { return :would_give_away }
-  :given(Hint { number: used + 1, suggestion: computer.best_against(bout, you, hat) })
+
+  suggestion = computer.best_against(bout, you, hat)
+  risk = hat.count(ticket => loses_at_once(bout, you, suggestion, ticket))
+  :given(Hint { number: used + 1, suggestion, risk })
 }

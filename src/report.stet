@@ -89,6 +89,12 @@ fn odds(hat: [Tap]) -> Text {
   shares(hat).map(share => "{share.tap.label()} {percentage(share.tickets, hat.size)}").join(", ")
 }
 
+fn warning(risk: Size, tickets: Int) -> Text {
+  claim result.is_empty() == (risk == 0)
+
+  if risk == 0 { "" } else { " Risk of losing at once: {percentage(risk, tickets)}." }
+}
+
 pub fn hint(coaching: Coaching, hat: [Tap]) -> Text {
   require not hat.is_empty()
 
@@ -96,6 +102,7 @@ pub fn hint(coaching: Coaching, hat: [Tap]) -> Text {
   claim result == match coaching {
     :given(given) => "Hint {given.number} of 3: expect {shares(hat)[0].tap.label()} "
       + "({percentage(shares(hat)[0].tickets, hat.size)}), and try {given.suggestion.label()}."
+      + warning(given.risk, hat.size)
     :none_left => "No hints left in this bout."
     :would_give_away =>
       "No hint this time, as it would give away the computer's tap. You haven't used one."
@@ -106,6 +113,7 @@ pub fn hint(coaching: Coaching, hat: [Tap]) -> Text {
       likeliest = shares(hat)[0]
       "Hint {given.number} of {hints_per_bout}: expect {likeliest.tap.label()} "
         + "({percentage(likeliest.tickets, hat.size)}), and try {given.suggestion.label()}."
+        + warning(given.risk, hat.size)
     }
     :none_left => "No hints left in this bout."
     :would_give_away =>

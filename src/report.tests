@@ -36,7 +36,16 @@ test "the printed odds read back as the hat" (hat: [Tap; 1000]) {
   expect read_back.sorted_by(ticket => ticket.label()) == hat.sorted_by(ticket => ticket.label())
 }
 
-fn second_hint(hat: [Tap]) -> Text { hint(:given(Hint { number: 2, suggestion: tap("D1") }), hat) }
+fn second_hint(hat: [Tap], risk: Size = 0) -> Text {
+  hint(:given(Hint { number: 2, suggestion: tap("D1"), risk }), hat)
+}
+
+test "a hint warns of even one ticket that beats its tap" {
+  hat = List.filled(999, tap("E3")) + [tap("A1")]
+  (risk, percent) = each((1, "0.1%"), (999, "99.9%"), (1000, "100.0%"))
+  expect second_hint(hat, risk)
+    == "Hint 2 of 3: expect E3 (99.9%), and try D1. Risk of losing at once: {percent}."
+}
 
 test "a hint expects the likeliest tap, and among equals the first in the hat" {
   expect second_hint(tap_list("A1 E3 E3 B2 E3")) == "Hint 2 of 3: expect E3 (60.0%), and try D1."
