@@ -862,3 +862,26 @@ test "the help tells of hints" with scenarios {
     expect output.contains("type hint instead of a tap") and output.contains("3 in each bout")
   })
 }
+
+// A game's last picture, down to the top of the box, and the lines below the box.
+fn last_scene(output: Str) -> (List<Text>, List<Text>) {
+  scene = output.split_text("\n\n").filter(part => part.contains("+----="))
+  lines = (scene.last() else panic("there was no picture")).lines().map(line => copy line)
+  box = lines.find_where(line => line.contains("+----=")) else panic("there was no box")
+  (copy lines[..=box], copy lines[box + 2..])
+}
+
+test "a wrestler who is just over the edge is drawn past it, on either side" with scenarios {
+  with_game(() => {
+    (rows, words) = last_scene(game_of("--seed 100151", "3 1 8, B3, A2"))
+    expect rows.last_items(2) == [
+      "                                     _/__                      __/____",
+      "     +----===========================================================----+",
+    ]
+    expect words[1].starts_with("Computer: 66.3 mm east, 1.3 mm over the edge")
+    expect words.last() == "The computer's wrestler steps out of the ring!"
+
+    (mirrored, _) = last_scene(game_of("--seed 100151 --side east", "3 1 8, D3, E2"))
+    expect mirrored == rows.map(row => reflected(row))
+  })
+}
