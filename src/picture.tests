@@ -1,6 +1,7 @@
 import random
 import ./bout { Bout }
 import ./helpers { pair, reflected, replayed }
+import ./report
 import ./rivals { Rival }
 import ./stance { Stance, cut }
 import ./taps { Taps, all_taps }
@@ -49,21 +50,27 @@ fn shows_both_heads(ring: Ring, you: Side) -> Bool {
   picture.count("@") == 1 and picture.count("O") == 1
 }
 
-test "both heads are drawn, however a bout goes" (yours: Stance, rival: Rival, seed: u32) {
-  var rng = random.new(seed), bout = Bout(yours, rival.stance())
+// Plays a bout at random for as long as it can go on, and visits all that each exchange could have
+// led to.
+fn for_each_outcome(west: Stance, east: Stance, seed: u32, visit: fn(Ring)) {
+  var rng = random.new(seed), bout = Bout(west, east)
   loop {
     // Who makes which tap makes no difference, so half of the pairs cover them all.
     var going_on = List<Bout>()
-    for index, west in all_taps {
-      for east in all_taps[index..] {
-        next = bout.after(Taps { west, east })
-        expect shows_both_heads(next.ring, :west)
+    for index, west_tap in all_taps {
+      for east_tap in all_taps[index..] {
+        next = bout.after(Taps { west: west_tap, east: east_tap })
+        visit(next.ring)
         if not next.is_over() { going_on.push(next) }
       }
     }
 
     bout = rng.choice(going_on) else return
   }
+}
+
+test "both heads are drawn, however a bout goes" (yours: Stance, rival: Rival, seed: u32) {
+  for_each_outcome(yours, rival.stance(), seed, ring => { expect shows_both_heads(ring, :west) })
 }
 
 test "a tall wrestler who topples at the edge keeps his head" {
@@ -74,4 +81,39 @@ test "a tall wrestler who topples at the edge keeps his head" {
 test "a wrestler who falls at his opponent's feet keeps his head" {
   ring = replayed(cut(5, 5, 1), cut(5, 5, 2), "A3/D2 A1/D3 C1/D3").ring
   expect ring.fall(:east) == :on_face and shows_both_heads(ring, :west)
+}
+
+// Reads the picture and the words as the player on the west side sees them.
+fn expect_stepping_out_as_told(ring: Ring) {
+  words = report.state(ring, :west)
+  [feet, top, _] = draw(ring, :west).last_items(3) else panic("there's no box")
+  first = top.find('=') else panic("there's no ring")
+  last = top.find_last('=') else panic("there's no ring")
+  expect (feet.find('_') is some(heel) and heel < first)
+    == words.has("Your wrestler steps out of the ring!")
+  expect (feet.find_last('_') is some(heel) and heel > last)
+    == words.has("The computer's wrestler steps out of the ring!")
+}
+
+test "a heel is drawn past the ring just when he's said to step out" (
+  west: Stance,
+  east: Stance,
+  seed: u32,
+) {
+  for_each_outcome(west, east, seed, ring => expect_stepping_out_as_told(ring))
+}
+
+// Random taps seldom get here. A search found these, where the fallen one's head is on the ring's
+// last cell, or past it.
+test "one who falls across his opponent's feet doesn't hide that they're out" {
+  bout = each(
+    replayed(cut(9, 1, 2), cut(5, 5, 2), "B2/D1 B3/C2 A1/A1 C2/D1 A3/D1 C2/D1 C3/C3"),
+    replayed(cut(10, 1, 1), cut(6, 5, 1), "B3/C1 B2/C1 C2/E1 B3/D1 C2/D1 A2/B3"),
+    replayed(cut(10, 1, 1), cut(8, 3, 1), "B3/C1 B1/C2 A3/C1 A2/D1 A1/B2 C1/D1 C2/C3"),
+  )
+  expect bout.ring.fall(:west) == :on_face and bout.ring.fall(:east) == :out_of_ring
+  for ring in [bout.ring, bout.ring.mirrored()] {
+    expect_stepping_out_as_told(ring)
+    expect shows_both_heads(ring, :west)
+  }
 }
