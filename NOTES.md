@@ -21,13 +21,15 @@
 14. A rival studies only taps that have already been played. Every rule above holds in tournaments
     too, and swapping sides gives the same results and standings.
 15. Until I start a tournament, every seed plays as it did before there were any, apart from the
-    help, hints (with their warnings) and rule 18.
+    help, hints (with their warnings) and rules 18 and 20.
 16. Asking for a hint changes nothing else. With the same seed, cuts and taps, every other line is
     the same, apart from the repeated question.
 17. The odds in a hint are the ones that I'm shown after I tap.
 18. Only `quit`, in any case, and the end of the input quit. `q` is a line like any other.
 19. A hint warns me exactly when its tap can lose in this exchange, and its risk agrees with the
     odds that I'm then shown.
+20. One who "steps out of the ring" is drawn with his heel at least one column past the last `=`,
+    however little he's over. One who's still in never is.
 
 ## Other rules
 - The game is one person against the computer. No game for two people is wanted.

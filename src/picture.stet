@@ -68,6 +68,18 @@ fn Canvas.draw_lying(edit self, ring: Ring, side: Side) {
   @dot(0, feet, '|')
 }
 
+// The ring's last cell reaches a little past its edge, so a heel that's out is drawn at least a
+// cell further. It also has to show behind an opponent who has fallen across it.
+fn Canvas.draw_heel_out(edit self, ring: Ring, side: Side) {
+  outward = -side.facing
+  var heel = ring_radius + max(-ring.figure(side).room_behind(), cell_width)
+  if is_lying(ring, side.other()) {
+    heel = max(heel, outward * lying_head_position(ring, side.other()) + cell_width)
+  }
+
+  @dot(0, outward * heel, '_')
+}
+
 fn Canvas.draw_head(edit self, ring: Ring, side: Side, ink: u8) {
   if is_lying(ring, side) {
     @dot(0, lying_head_position(ring, side), ink)
@@ -89,6 +101,10 @@ fn wrestlers(ring: Ring, you: Side) -> List<Text> {
     } else {
       canvas.draw_standing(ring, side)
     }
+  }
+
+  for side in Side.all {
+    if ring.fall(side) is some(:out_of_ring) { canvas.draw_heel_out(ring, side) }
   }
 
   // The heads go last, so that no body hides one.
