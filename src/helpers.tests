@@ -74,6 +74,16 @@ pub fn reflected(line: Str) -> Text {
   line.pad_end(79).bytes.reversed().map(ink => reflection(ink)).trim_end().utf8_lossy()
 }
 
+// Whether a row of a picture has two bodies or heads, with only arms between them.
+pub fn joins_the_wrestlers(row: Str) -> Bool {
+  (first, some(rest)) = row.cut('-') else return false
+  parts = "/|\\@O"
+  first.bytes.last() is some(left)
+    and parts.has(left)
+    and rest.trim_chars("-").bytes.first() is some(right)
+    and parts.has(right)
+}
+
 // The bouts of a whole tournament. The lower number wins each, except those that are listed: "3>2"
 // says that 3 beat 2, and "2=3" that they drew.
 pub fn tournament_with(upsets: Str) -> List<Meeting> {

@@ -1,7 +1,7 @@
 // These tests run the real main on a simulated machine.
 import server/scenarios { run_command, start_command, wait }
 import ./computer
-import ./helpers { plain_best_against, reflected, tap, tap_list }
+import ./helpers { joins_the_wrestlers, plain_best_against, reflected, tap, tap_list }
 import ./rivals { Rival }
 import ./stance { Stance, cut }
 import ./study { Study }
@@ -883,5 +883,19 @@ test "a wrestler who is just over the edge is drawn past it, on either side" wit
 
     (mirrored, _) = last_scene(game_of("--seed 100151 --side east", "3 1 8, D3, E2"))
     expect mirrored == rows.map(row => reflected(row))
+  })
+}
+
+test "a wrestler who leans on a much taller or shorter one is joined to him" with scenarios {
+  (seed, typed, leaner) = each(
+    (2356, "10 1 1, B2", "Your wrestler"),
+    (114632, "1 2 1, C1, A3, B2, A2, B1", "The computer's wrestler"),
+  )
+
+  with_game(() => {
+    (rows, words) = last_scene(game_of("--seed {seed}", typed))
+    expect words[2..] == ["{leaner} stays up only by leaning on his opponent."]
+    expect rows.any(row => joins_the_wrestlers(row))
+    expect rows.join("").count("@") == 1 and rows.join("").count("O") == 1
   })
 }
