@@ -1,6 +1,6 @@
 import random
 import ./bout { Bout }
-import ./helpers { pair, reflected, replayed }
+import ./helpers { joins_the_wrestlers, pair, reflected, replayed }
 import ./report
 import ./rivals { Rival }
 import ./stance { Stance, cut }
@@ -116,4 +116,19 @@ test "one who falls across his opponent's feet doesn't hide that they're out" {
     expect_stepping_out_as_told(ring)
     expect shows_both_heads(ring, :west)
   }
+}
+
+test "one who's said to lean on a standing opponent is joined to him, from either side" (
+  west: Stance,
+  east: Stance,
+  seed: u32,
+) {
+  for_each_outcome(west, east, seed, ring => {
+    words = report.state(ring, :west).join(" ")
+    rows = wrestlers(ring, :west)
+    if words.contains("leaning on his opponent") and not rows.any(row => row.contains("~")) {
+      expect rows.any(row => joins_the_wrestlers(row)) and shows_both_heads(ring, :west)
+      expect wrestlers(ring.mirrored(), :east) == rows.map(row => reflected(row))
+    }
+  })
 }
