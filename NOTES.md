@@ -21,7 +21,8 @@
 14. A rival studies only taps that have already been played. Every rule above holds in tournaments
     too, and swapping sides gives the same results and standings.
 15. Until I start a tournament, every seed plays as it did before there were any, apart from the
-    help, hints (with their warnings) and rules 18 and 20.
+    help, hints and their warnings, `q`, and the pictures of stepping out and of leaning. Those
+    change no tap, position, result or table.
 16. Asking for a hint changes nothing else. With the same seed, cuts and taps, every other line is
     the same, apart from the repeated question.
 17. The odds in a hint are the ones that I'm shown after I tap.
@@ -30,6 +31,8 @@
     odds that I'm then shown.
 20. One who "steps out of the ring" is drawn with his heel at least one column past the last `=`,
     however little he's over. One who's still in never is.
+21. When one "stays up only by leaning on his opponent" and neither is lying down, some row of the
+    picture joins one's body or head to the other's, by arms with no blank between.
 
 ## Other rules
 - The game is one person against the computer. No game for two people is wanted.
@@ -54,6 +57,10 @@
   written exits with 101, or with 141 if it's a closed pipe.
 - Taps with equal odds are listed in the hat's order, so that the line mirrors.
 - A picture always shows both heads. One that would be past its side is drawn at the edge.
+- In a picture of leaning, it's the lower pair of arms that joins the two, even if that draws them
+  longer than they were cut.
+- One who topples while his heel is over the edge is said to topple, and is drawn lying, with no
+  heel.
 
 ## Other rules of a tournament
 - `tournament`, in any case, starts one at the cut question. It asks for one cut, which I keep. In a

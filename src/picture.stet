@@ -37,13 +37,23 @@ fn body_position(ring: Ring, side: Side, row: Int) -> Int {
 
 fn is_lying(ring: Ring, side: Side) -> Bool { ring.fall(side) is some(:on_face | :on_back) }
 
+// Arms are drawn level, so a tall wrestler's can pass over his opponent, and a short one's can miss
+// a body that slopes away. The lower pair always has a body across from it, so when either wrestler
+// leans on the other, that pair is drawn all the way.
+fn bridges_the_gap(ring: Ring, side: Side) -> Bool {
+  (ring.is_leaning(side) or ring.is_leaning(side.other()))
+    and not is_lying(ring, side.other())
+    and shoulder_row(ring.figure(side)) <= shoulder_row(ring.figure(side.other()))
+}
+
 // His arms stop where they meet the opponent.
 fn Canvas.draw_arms(edit self, ring: Ring, side: Side) {
   figure = ring.figure(side)
   row = shoulder_row(figure) - 1
   chest = body_position(ring, side, row)
   gap = side.facing * (body_position(ring, side.other(), row) - chest)
-  @line(row, chest, chest + side.facing * gap.clamp(0, figure.stance.reach()), '-')
+  length = if bridges_the_gap(ring, side) { gap } else { gap.clamp(0, figure.stance.reach()) }
+  @line(row, chest, chest + side.facing * length, '-')
 }
 
 fn Canvas.draw_standing(edit self, ring: Ring, side: Side) {

@@ -48,7 +48,7 @@ table fall_words(fall: Fall) -> Str {
 
 fn mishap(ring: Ring, side: Side) -> Str? {
   if ring.fall(side) is some(fall) { return fall_words(fall) }
-  if ring.figure(side).needs_support() { return "stays up only by leaning on his opponent." }
+  if ring.is_leaning(side) { return "stays up only by leaning on his opponent." }
   none
 }
 

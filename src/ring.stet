@@ -53,6 +53,11 @@ pub fn Ring.fall(self, side: Side) -> Fall? {
   @figure(side).fall(@figure(side.other()))
 }
 
+// Whether he stays up only by leaning on his opponent.
+pub fn Ring.is_leaning(self, side: Side) -> Bool {
+  @fall(side) is none and @figure(side).needs_support()
+}
+
 fn Ring.has_fall(self) -> Bool {
   claim result == any side: Side { @fall(side) is not none }
 
