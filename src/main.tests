@@ -9,7 +9,10 @@ import ./taps { Tap, all_taps }
 
 fn with_game(scene: fn()) { scenarios.run(main, autostart: false, scene) }
 
-fn transcript(arguments: Str, input: Str) -> Text {
+// Plays a game, and returns all that it prints. The answers are separated as in "4 4 4; hint; B2",
+// and each is typed on a line of its own.
+fn transcript(arguments: Str, answers: Str) -> Text {
+  input: Text = if answers.is_empty() { "" } else { answers.replace("; ", "\n") + "\n" }
   outcome = run_command(arguments, input: input)
   expect outcome.exit_code == 0 and outcome.stderr == ""
   outcome.stdout
@@ -20,7 +23,7 @@ fn lines_with(text: Str, words: [Str]) -> List<Text> {
 }
 
 fn computers_tap(seed: u8, yours: Tap) -> Text {
-  output = transcript("--seed {seed}", "4 4 4\n{yours.label()}\n")
+  output = transcript("--seed {seed}", "4 4 4; {yours.label()}")
   (_, some(rest)) = output.cut_text("The computer taps ") else panic("no exchange was played")
   rest.first_bytes(2)
 }
@@ -183,7 +186,7 @@ fn Session.tournament(edit self, yours: Stance, script: [Tap]) {
 fn Session.compare(edit self, seed: Int) -> Text {
   @ask_for_cut()
   @lines.push("Goodbye.")
-  output = transcript("--seed {seed} --side {@you.name}", @typed.join("\n"))
+  output = transcript("--seed {seed} --side {@you.name}", @typed.join("; "))
   expect after_help(output).lines().map(line => copy line) == @lines
   output
 }
@@ -227,11 +230,10 @@ test "a session with a win, a loss and a draw is scored" with scenarios {
   })
 }
 
-// The lines of a game's only bout, from its last exchange's question to just before the score.
-fn last_exchange(arguments: Str, yours: Str, script: Str) -> List<Text> {
-  typed = script.words().list()
-  output = transcript(arguments, "{yours}\n{typed.join("\n")}\n")
-  (_, some(rest)) = output.cut_text("Exchange {typed.size} of 15") else panic("it ended early")
+// The lines of a game's only bout, from the question of the exchange that should be its last to
+// just before the score.
+fn last_exchange(output: Str, number: Int) -> List<Text> {
+  (_, some(rest)) = output.cut_text("Exchange {number} of 15") else panic("it ended early")
   (lines, some(_)) = rest.cut_text("Score:") else panic("it didn't end")
   lines.lines().map(line => copy line)
 }
@@ -240,19 +242,20 @@ const time_is_up = "Time is up, and the judges measure who has advanced further:
 
 test "the judges' line gives your margin, in the same words from either side" with scenarios {
   (arguments, script) = each(
-    ("--seed 1", "A1 B1 A1 B2 D1 B2 D1 A2 A1 B2 A1 B2 B2 A1 B2"),
-    ("--seed 1 --side east", "E1 D1 E1 D2 B1 D2 B1 E2 E1 D2 E1 D2 D2 E1 D2"),
+    ("--seed 1", "A1; B1; A1; B2; D1; B2; D1; A2; A1; B2; A1; B2; B2; A1; B2"),
+    ("--seed 1 --side east", "E1; D1; E1; D2; B1; D2; B1; E2; E1; D2; E1; D2; D2; E1; D2"),
   )
 
   with_game(() => {
-    lines = last_exchange(arguments, "2 5 5", script)
+    lines = last_exchange(transcript(arguments, "2 5 5; {script}"), 15)
     expect lines.last() == "{time_is_up} you, by 18.563 mm. You win!"
   })
 }
 
 test "the judges' line shows a lead that's too small to see in the positions" with scenarios {
   with_game(() => {
-    lines = last_exchange("--seed 2544", "3 5 4", "B1 B1 A2 A1 A2 A1 A2 A1 A2 B1 B1 B1 B1 A1 A1")
+    answers = "3 5 4; B1; B1; A2; A1; A2; A1; A2; A1; A2; B1; B1; B1; B1; A1; A1"
+    lines = last_exchange(transcript("--seed 2544", answers), 15)
     expect lines.any(line => line.starts_with("You:      24.9 mm west, 39.2 mm from"))
     expect lines.any(line => line.starts_with("Computer: 24.9 mm east, 39.2 mm from"))
     expect lines.last() == "{time_is_up} the computer, by 0.028 mm. The computer wins."
@@ -261,7 +264,8 @@ test "the judges' line shows a lead that's too small to see in the positions" wi
 
 test "the judges measure the advance, and not the room behind the heel" with scenarios {
   with_game(() => {
-    lines = last_exchange("--seed 5", "1 5 6", "B1 A1 B2 C1 A1 A2 A1 B1 B2 C1 B2 A1 A2 A1 A2")
+    answers = "1 5 6; B1; A1; B2; C1; A1; A2; A1; B1; B2; C1; B2; A1; A2; A1; A2"
+    lines = last_exchange(transcript("--seed 5", answers), 15)
     expect lines.any(line => line.starts_with("You:") and line.contains("32.8 mm from the edge"))
     expect lines.any(
       line => line.starts_with("Computer:") and line.contains("34.8 mm from the edge")
@@ -272,14 +276,16 @@ test "the judges measure the advance, and not the room behind the heel" with sce
 
 test "a fall in the 15th exchange has no judges' line" with scenarios {
   with_game(() => {
-    lines = last_exchange("--seed 31", "4 4 4", "B2 A1 B2 A2 A1 A2 A1 A2 A2 A2 A1 A1 A2 A2 B2")
+    answers = "4 4 4; B2; A1; B2; A2; A1; A2; A1; A2; A2; A2; A1; A1; A2; A2; B2"
+    lines = last_exchange(transcript("--seed 31", answers), 15)
     expect lines.last_items(3) == ["The computer's wrestler steps out of the ring!", "", "You win!"]
   })
 }
 
 test "a wrestler who is leaning on one who goes down wins" with scenarios {
   with_game(() => {
-    expect last_exchange("--seed 2706", "5 4 3", "B1 A1 A1 A1 A2 A1 C1").last_items(4) == [
+    output = transcript("--seed 2706", "5 4 3; B1; A1; A1; A1; A2; A1; C1")
+    expect last_exchange(output, 7).last_items(4) == [
       "Your wrestler stays up only by leaning on his opponent.",
       "The computer's wrestler steps out of the ring!",
       "",
@@ -291,7 +297,7 @@ test "a wrestler who is leaning on one who goes down wins" with scenarios {
 test "you fight with the wrestler that you cut, from either side" with scenarios {
   (side, opposite) = each(("west", "east"), ("east", "west"))
   with_game(() => {
-    output = transcript("--seed 1 --side {side}", "1 10 1\n")
+    output = transcript("--seed 1 --side {side}", "1 10 1")
     expect lines_with(output, ["You (@)", "You cut", "It cut", "You: ", "Computer: "]) == [
       "You (@) take the {side} side, against the Tortoise (O).",
       "You cut 1 10 1: 35 mm tall, 26 mm feet, 25 mm arms, tips over past 24°.",
@@ -340,7 +346,7 @@ test "the screen is the same before you tap, whatever the computer has picked" w
 
 test "without a seed, the computer's luck differs from game to game" with scenarios {
   with_game(() => {
-    expect Set.of(List.filled_by(8, _ => transcript("", "4 4 4\nb2\n"))).size > 1
+    expect Set.of(List.filled_by(8, _ => transcript("", "4 4 4; b2"))).size > 1
   })
 }
 
@@ -373,11 +379,11 @@ test "every line of a game from the east mirrors one from the west" (
   script: [Tap; 3],
 ) with scenarios {
   typed = "{yours.height} {yours.feet} {yours.arms}"
-  from_west = script.map(tap => tap.label()).join("\n")
-  from_east = script.map(tap => tap.mirrored().label()).join("\n")
+  from_west = script.map(tap => tap.label()).join("; ")
+  from_east = script.map(tap => tap.mirrored().label()).join("; ")
   with_game(() => {
-    west = transcript("--seed {seed}", "{typed}\n{from_west}")
-    east = transcript("--seed {seed} --side east", "{typed}\n{from_east}")
+    west = transcript("--seed {seed}", "{typed}; {from_west}")
+    east = transcript("--seed {seed} --side east", "{typed}; {from_east}")
     expect west.contains("Its odds were")
       and after_help(east).lines().size == after_help(west).lines().size
     for index, line in after_help(west).lines() {
@@ -388,8 +394,8 @@ test "every line of a game from the east mirrors one from the west" (
 
 test "mistakes and help cost no turn, and don't change the computer's tap" with scenarios {
   with_game(() => {
-    clean = transcript("--seed 1", "4 4 4\nb2\na1\n")
-    messy = transcript("--seed 1", "9 9 9\n\n4,4,4\r\nz9\nhelp\n B firm \nA1")
+    clean = transcript("--seed 1", "4 4 4; b2; a1")
+    messy = transcript("--seed 1", "9 9 9; ; 4,4,4\r; z9; help;  B firm ; A1")
     expect lines_with(messy, ["You tap", "You: "]) == lines_with(clean, ["You tap", "You: "])
     expect messy.contains("more paper than") and messy.contains("Type a spot")
   })
@@ -398,7 +404,7 @@ test "mistakes and help cost no turn, and don't change the computer's tap" with 
 test "help is printed at the start, and whenever it's asked for" with scenarios {
   word = each("help", "?", " HELP ")
   with_game(() => {
-    output = transcript("", "{word}\n4 4 4\n{word}\n")
+    output = transcript("", "{word}; 4 4 4; {word}")
     expect output.count("Make the other wrestler fall over") == 3 and not output.contains("Type ")
   })
 }
@@ -414,15 +420,24 @@ test "each help says how a bout is won, between its first line and the cut" with
   ]
 
   with_game(() => {
-    expect transcript("", "help\n4 4 4\nhelp\n").count(opening.join("\n")) == 3
+    expect transcript("", "help; 4 4 4; help").count(opening.join("\n")) == 3
   })
 }
 
 test "quit, or the end of the input, ends the game at any question" with scenarios {
-  input = each("", "quit\n4 4 4\nb2\n", "4 4 4\n", "4 4 4\nQuit\nb2\n")
+  answers = each("", "quit; 4 4 4; b2", "4 4 4", "4 4 4; Quit; b2")
   with_game(() => {
-    output = transcript("", input)
+    output = transcript("", answers)
     expect output.ends_with("?\nGoodbye.\n") and not output.contains("You tap")
+  })
+}
+
+test "the last answer is read even if its line has no ending" with scenarios {
+  answers = each("4 4 4", "4 4 4; B2", "4 4 4; hint", "tournament; q", "tournament; 4 4 4; go")
+  with_game(() => {
+    outcome = run_command("--seed 1", input: answers.replace("; ", "\n"))
+    expect outcome.exit_code == 0 and outcome.stderr == ""
+    expect outcome.stdout == transcript("--seed 1", answers)
   })
 }
 
@@ -450,7 +465,7 @@ test "a tournament prints just what the model says" (seed: TournamentSeed) with 
 // Enough of one tap to finish a tournament. It answers the pauses too, and what's left over is
 // refused as cuts.
 fn whole_tournament(yours: Str, only_tap: Str) -> Text {
-  "tournament\n{yours}\n" + "{only_tap}\n".repeat(6 * 16)
+  "tournament; {yours}" + "; {only_tap}".repeat(6 * 16)
 }
 
 fn day_of(output: Str, day: Int) -> Str {
@@ -496,9 +511,9 @@ test "a tournament follows its schedule, and counts every bout" with scenarios {
 }
 
 test "in a tournament the word is a mistake, and quitting crowns nobody" with scenarios {
-  ending = each("quit\nb2\n", "")
+  ending = each("; quit; b2", "")
   with_game(() => {
-    typed = "TOURNAMENT\ntournament\n9 9 9\n4 4 4\nhelp\n\ntournament\n{ending}"
+    typed = "TOURNAMENT; tournament; 9 9 9; 4 4 4; help; ; tournament{ending}"
     output = transcript("--seed 1", typed)
     expect lines_with(after_help(output), ["?", "Type ", "That takes", "Make the", "Goodbye"]) == [
       cut_prompt,
@@ -520,9 +535,9 @@ test "in a tournament the word is a mistake, and quitting crowns nobody" with sc
 }
 
 test "at a pause, quit leaves and any other line goes on" with scenarios {
-  (typed, goes_on) = each(("quit\n\n", false), ("", false), ("no\n", true), ("tournament\n", true))
+  (typed, goes_on) = each(("; quit; ", false), ("", false), ("; no", true), ("; tournament", true))
   with_game(() => {
-    output = transcript("--seed 1", "tournament\n4 4 4\n{typed}")
+    output = transcript("--seed 1", "tournament; 4 4 4{typed}")
     expect output.contains("Day 2 of 7") == goes_on and output.ends_with("?\nGoodbye.\n")
     expect output.count("Ready for day 2?") == 1
   })
@@ -530,7 +545,7 @@ test "at a pause, quit leaves and any other line goes on" with scenarios {
 
 test "a stray q goes on at a pause, and is a mistyped tap" with scenarios {
   with_game(() => {
-    output = game_of("--seed 1", "tournament, 4 4 4, q, Q, ?, QUIT, B2")
+    output = transcript("--seed 1", "tournament; 4 4 4; q; Q; ?; QUIT; B2")
     expect lines_with(day_of(output, 2), ["?", "Type ", "Make the", "You tap", "Goodbye"]) == [
       tap_prompt(1),
       "Type a spot from A to E and a strength from 1 to 3, such as B2.",
@@ -545,14 +560,14 @@ test "a stray q goes on at a pause, and is a mistyped tap" with scenarios {
 test "a stray q is a mistyped cut" with scenarios {
   advice = "Type three whole numbers that add up to 12 or less, such as 4 4 4."
   with_game(() => {
-    output = game_of("--seed 1", each("q", "tournament, q"))
+    output = transcript("--seed 1", each("q", "tournament; q"))
     expect output.ends_with("{cut_prompt}\n{advice}\n{cut_prompt}\nGoodbye.\n")
   })
 }
 
 test "the word is a mistyped tap in a single bout" with scenarios {
   with_game(() => {
-    output = transcript("--seed 1", "4 4 4\ntournament\n")
+    output = transcript("--seed 1", "4 4 4; tournament")
     expect output.contains("Type a spot") and not output.contains("A tournament begins")
   })
 }
@@ -604,7 +619,7 @@ test "a studying rival's tap and odds don't depend on the tap that you then type
   set_time_limit(120s)
   with_game(() => {
     // With this seed, day 2 takes six taps. The other two lines answer the pauses.
-    until_day_three = "tournament\n4 4 4\n" + "A2\n".repeat(8)
+    until_day_three = "tournament; 4 4 4; " + "A2; ".repeat(8)
     showdowns = ["A2", "C3", "E1"].map(yours => {
       day = day_of(transcript("--seed 7", until_day_three + yours), 3)
         .replace("You tap {yours}.", "")
@@ -618,10 +633,8 @@ test "a studying rival's tap and odds don't depend on the tap that you then type
 
 test "help and mistakes aren't among the five taps" with scenarios {
   with_game(() => {
-    output = transcript(
-      "--seed 1",
-      "tournament\n2 5 5\nc3\ntournament\nA1\nhelp\nB1\nz9\nA1\nA2\nB1\nA1\n",
-    )
+    output =
+      transcript("--seed 1", "tournament; 2 5 5; c3; tournament; A1; help; B1; z9; A1; A2; B1; A1")
     expect were_studied(output) == [false, false, false, false, false, true]
     expect output.contains("It had studied A1 B1 A1 A2 B1, and put 50 tickets on ")
   })
@@ -648,11 +661,6 @@ test "single bouts and tournaments keep nothing of each other's" with scenarios 
   })
 }
 
-// Plays a game whose answers are separated by commas.
-fn game_of(arguments: Str, answers: Str) -> Text {
-  transcript(arguments, answers.replace(", ", "\n"))
-}
-
 fn hints_in(output: Str) -> List<Text> { lines_with(output, ["Hint ", "No hint"]) }
 
 // Leaves out each answer to `hint`, and the question that's asked again after it.
@@ -669,7 +677,7 @@ fn without_hints(output: Str) -> Text {
 
 test "a hint is one line, and asking again repeats it" with scenarios {
   with_game(() => {
-    output = game_of("--seed 1", "5 4 3, hint, HINT, B2")
+    output = transcript("--seed 1", "5 4 3; hint; HINT; B2")
     expect output.contains(
       [
         tap_prompt(1),
@@ -681,13 +689,13 @@ test "a hint is one line, and asking again repeats it" with scenarios {
         "Its odds were C3 52.8%, E1 43.0%, B3 2.1%, E2 1.1%, A1 0.5%, D3 0.3%, E3 0.1%, B2 0.1%.",
       ].join("\n")
     )
-    expect without_hints(output) == game_of("--seed 1", "5 4 3, B2")
+    expect without_hints(output) == transcript("--seed 1", "5 4 3; B2")
   })
 }
 
 test "a bout has three hints" with scenarios {
   with_game(() => {
-    output = game_of("--seed 1", "5 4 3, hint, HINT, B2, hint, A1, hint, hint, A1, hint")
+    output = transcript("--seed 1", "5 4 3; hint; HINT; B2; hint; A1; hint; hint; A1; hint")
     expect hints_in(output)[2..] == [
       "Hint 2 of 3: expect E2 (61.3%), and try C1.",
       "Hint 3 of 3: expect C3 (56.7%), and try A2. Risk of losing at once: 3.0%.",
@@ -700,7 +708,7 @@ test "a bout has three hints" with scenarios {
 
 test "hints are mirrored from the east" with scenarios {
   with_game(() => {
-    expect hints_in(game_of("--seed 1 --side east", "5 4 3, hint, D2, hint")) == [
+    expect hints_in(transcript("--seed 1 --side east", "5 4 3; hint; D2; hint")) == [
       "Hint 1 of 3: expect C3 (52.8%), and try B2.",
       "Hint 2 of 3: expect A2 (61.3%), and try C1.",
     ]
@@ -708,16 +716,16 @@ test "hints are mirrored from the east" with scenarios {
 }
 
 test "a hint can be ignored, and another kept for the last exchange" with scenarios {
-  typed = "2 5 5, hint, A1, B1, A1, B2, D1, B2, D1, A2, A1, B2, A1, B2, B2, A1, hint, B2"
+  typed = "2 5 5; hint; A1; B1; A1; B2; D1; B2; D1; A2; A1; B2; A1; B2; B2; A1; hint; B2"
   with_game(() => {
-    output = game_of("--seed 1", typed)
+    output = transcript("--seed 1", typed)
     expect hints_in(output) == [
       "Hint 1 of 3: expect E2 (43.1%), and try C3.",
       "Hint 2 of 3: expect E1 (18.2%), and try A2.",
     ]
     expect lines_with(output, ["You tap"])[0] == "You tap A1. The computer taps C2."
     expect output.contains("further: you, by 18.563 mm. You win!\n")
-    expect without_hints(output) == game_of("--seed 1", typed.replace("hint, ", ""))
+    expect without_hints(output) == transcript("--seed 1", typed.replace("hint; ", ""))
   })
 }
 
@@ -727,13 +735,13 @@ test "a hint counts the studying in, and changes nothing in a tournament" with s
     plain = transcript("--seed 1", whole_tournament("1 5 6", "A2"))
 
     // Each pause and each exchange takes one line.
-    var typed = whole_tournament("1 5 6", "A2").lines().map(line => copy line)
+    var typed = whole_tournament("1 5 6", "A2").split_text("; ").map(answer => copy answer)
     for day in [5, 4] {
       earlier = plain.cut_text("Day {day} of 7").0
       typed.insert(2 + earlier.count("Ready for day") + earlier.count("You tap"), "hint")
     }
 
-    output = transcript("--seed 1", typed.join("\n"))
+    output = transcript("--seed 1", typed.join("; "))
     expect day_of(output, 4)
       .contains("Hint 1 of 3: expect C1 (64.0%), and try C3.\n{tap_prompt(1)}")
     expect lines_with(day_of(output, 5), ["Hint", "It had"])[..2] == [
@@ -747,7 +755,7 @@ test "a hint counts the studying in, and changes nothing in a tournament" with s
 test "only the word hint, at the tap question, asks for one" with scenarios {
   cut_advice = "Type three whole numbers that add up to 12 or less, such as 4 4 4."
   with_game(() => {
-    output = game_of("--seed 1", "hint, tournament, hint, 4 4 4, hint, hints")
+    output = transcript("--seed 1", "hint; tournament; hint; 4 4 4; hint; hints")
     expect lines_with(after_help(output), ["?", "Type ", "Hint", "No hint"]) == [
       cut_prompt,
       cut_advice,
@@ -764,9 +772,9 @@ test "only the word hint, at the tap question, asks for one" with scenarios {
 }
 
 test "a hint that would show the computer's tap is refused, and none is used" with scenarios {
-  nine_taps = "A1, A1, C1, C2, A2, B2, A1, C2, A2"
+  nine_taps = "A1; A1; C1; C2; A2; B2; A1; C2; A2"
   with_game(() => {
-    output = game_of("--seed 33", "5 4 3, {nine_taps}, hint, hint, B2, hint, C1, hint, B1")
+    output = transcript("--seed 33", "5 4 3; {nine_taps}; hint; hint; B2; hint; C1; hint; B1")
     expect lines_with(output, ["Its odds"])[9..] == [
       "Its odds were D3 100.0%.",
       "Its odds were D3 99.9%, B3 0.1%.",
@@ -779,7 +787,7 @@ test "a hint that would show the computer's tap is refused, and none is used" wi
 
 test "help or a mistake between two askings uses no second hint" with scenarios {
   with_game(() => {
-    expect hints_in(game_of("--seed 1", "5 4 3, hint, z9, help,  Hint , B2, hint")) == [
+    expect hints_in(transcript("--seed 1", "5 4 3; hint; z9; help;  Hint ; B2; hint")) == [
       "Hint 1 of 3: expect C3 (52.8%), and try D2.",
       "Hint 1 of 3: expect C3 (52.8%), and try D2.",
       "Hint 2 of 3: expect E2 (61.3%), and try C1.",
@@ -791,21 +799,21 @@ test "a hint warns when its tap can lose at once, from either side" with scenari
   (side, label) = each(("west", "B3"), ("east", "D3"))
   warning = "Hint 1 of 3: expect {label} (47.4%), and try {label}. Risk of losing at once: 47.4%."
   with_game(() => {
-    output = game_of("--seed 2 --side {side}", "4 2 4, hint, hint, {label}")
+    output = transcript("--seed 2 --side {side}", "4 2 4; hint; hint; {label}")
     expect hints_in(output) == [warning, warning] and output.contains("The computer wins.")
   })
 }
 
 test "a hint is given and counted when nothing can save you" with scenarios {
   with_game(() => {
-    expect hints_in(game_of("--seed 400026", "3 2 4, D2, A2, hint"))
+    expect hints_in(transcript("--seed 400026", "3 2 4; D2; A2; hint"))
       == ["Hint 1 of 3: expect D2 (50.0%), and try A1. Risk of losing at once: 100.0%."]
   })
 }
 
 test "the judges' decision counts toward a hint's risk" with scenarios {
   with_game(() => {
-    output = game_of("--seed 1", "2 6 4, " + "A1, ".repeat(14) + "hint, A1")
+    output = transcript("--seed 1", "2 6 4; " + "A1; ".repeat(14) + "hint; A1")
     expect hints_in(output)
       == ["Hint 1 of 3: expect E1 (7.2%), and try A1. Risk of losing at once: 100.0%."]
     expect output.contains("{time_is_up} the computer, by")
@@ -814,7 +822,7 @@ test "the judges' decision counts toward a hint's risk" with scenarios {
 
 test "a hint at 99.9% is given, with no warning if its tap can't lose" with scenarios {
   with_game(() => {
-    expect hints_in(game_of("--seed 400029", "2 4 5, C3, hint"))
+    expect hints_in(transcript("--seed 400029", "2 4 5; C3; hint"))
       == ["Hint 1 of 3: expect E1 (99.9%), and try A1."]
   })
 }
@@ -873,7 +881,7 @@ fn last_scene(output: Str) -> (List<Text>, List<Text>) {
 
 test "a wrestler who is just over the edge is drawn past it, on either side" with scenarios {
   with_game(() => {
-    (rows, words) = last_scene(game_of("--seed 100151", "3 1 8, B3, A2"))
+    (rows, words) = last_scene(transcript("--seed 100151", "3 1 8; B3; A2"))
     expect rows.last_items(2) == [
       "                                     _/__                      __/____",
       "     +----===========================================================----+",
@@ -881,19 +889,19 @@ test "a wrestler who is just over the edge is drawn past it, on either side" wit
     expect words[1].starts_with("Computer: 66.3 mm east, 1.3 mm over the edge")
     expect words.last() == "The computer's wrestler steps out of the ring!"
 
-    (mirrored, _) = last_scene(game_of("--seed 100151 --side east", "3 1 8, D3, E2"))
+    (mirrored, _) = last_scene(transcript("--seed 100151 --side east", "3 1 8; D3; E2"))
     expect mirrored == rows.map(row => reflected(row))
   })
 }
 
 test "a wrestler who leans on a much taller or shorter one is joined to him" with scenarios {
   (seed, typed, leaner) = each(
-    (2356, "10 1 1, B2", "Your wrestler"),
-    (114632, "1 2 1, C1, A3, B2, A2, B1", "The computer's wrestler"),
+    (2356, "10 1 1; B2", "Your wrestler"),
+    (114632, "1 2 1; C1; A3; B2; A2; B1", "The computer's wrestler"),
   )
 
   with_game(() => {
-    (rows, words) = last_scene(game_of("--seed {seed}", typed))
+    (rows, words) = last_scene(transcript("--seed {seed}", typed))
     expect words[2..] == ["{leaner} stays up only by leaning on his opponent."]
     expect rows.any(row => joins_the_wrestlers(row))
     expect rows.join("").count("@") == 1 and rows.join("").count("O") == 1
