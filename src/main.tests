@@ -6,21 +6,12 @@ import ./rivals { Rival }
 import ./stance { Stance, cut }
 import ./study { Study }
 import ./taps { Tap, all_taps }
+import ./transcripts {
+  after_help, cut_advice, cut_prompt, day_of, gives_away, hints_in, lines_with, mirrored_line,
+  tap_advice, tap_prompt, time_is_up, transcript, whole_tournament,
+}
 
 fn with_game(scene: fn()) { scenarios.run(main, autostart: false, scene) }
-
-// Plays a game, and returns all that it prints. The answers are separated as in "4 4 4; hint; B2",
-// and each is typed on a line of its own.
-fn transcript(arguments: Str, answers: Str) -> Text {
-  input: Text = if answers.is_empty() { "" } else { answers.replace("; ", "\n") + "\n" }
-  outcome = run_command(arguments, input: input)
-  expect outcome.exit_code == 0 and outcome.stderr == ""
-  outcome.stdout
-}
-
-fn lines_with(text: Str, words: [Str]) -> List<Text> {
-  text.lines().filter(line => words.any(word => line.contains(word))).map(line => "{line}")
-}
 
 fn computers_tap(seed: u8, yours: Tap) -> Text {
   output = transcript("--seed {seed}", "4 4 4; {yours.label()}")
@@ -44,12 +35,6 @@ fn Session.show(edit self, bout: Bout) {
   @lines += [""] + picture.draw(bout.ring, @you) + report.state(bout.ring, @you) + [""]
 }
 
-const cut_prompt = "Cut a wrestler from 12 squares of paper. Height, feet and arms?"
-
-fn tap_prompt(exchange: Int) -> Text {
-  "Exchange {exchange} of 15. The computer has chosen. Your tap?"
-}
-
 fn Session.ask_for_cut(edit self) { @lines += ["", cut_prompt] }
 
 fn Session.single_bout(edit self, yours: Stance, script: [Tap]) -> Verdict {
@@ -58,9 +43,6 @@ fn Session.single_bout(edit self, yours: Stance, script: [Tap]) -> Verdict {
   @typed.push("{yours.height} {yours.feet} {yours.arms}")
   @fight(yours, rival, script)
 }
-
-const gives_away =
-  "No hint this time, as it would give away the computer's tap. You haven't used one."
 
 // What a hint should add about `own`, going by the odds that are printed after the tap.
 fn warning(bout: Bout, you: Side, own: Tap, odds: Str) -> Text {
@@ -238,8 +220,6 @@ fn last_exchange(output: Str, number: Int) -> List<Text> {
   lines.lines().map(line => copy line)
 }
 
-const time_is_up = "Time is up, and the judges measure who has advanced further:"
-
 test "the judges' line gives your margin, in the same words from either side" with scenarios {
   (arguments, script) = each(
     ("--seed 1", "A1; B1; A1; B2; D1; B2; D1; A2; A1; B2; A1; B2; B2; A1; B2"),
@@ -350,29 +330,6 @@ test "without a seed, the computer's luck differs from game to game" with scenar
   })
 }
 
-fn mirrored_word(word: Str) -> Text {
-  for each_tap in all_taps {
-    if word.strip_prefix(each_tap.label()) is some(rest) {
-      return each_tap.mirrored().label() + rest
-    }
-  }
-
-  if word.starts_with("west") { word.replace("west", "east") } else { word.replace("east", "west") }
-}
-
-fn mirrored_line(line: Str) -> Text {
-  is_picture = line == line.upper_ascii()
-  if is_picture {
-    reflected(line)
-  } else {
-    line.split(' ').map(word => mirrored_word(word)).join(" ")
-  }
-}
-
-fn after_help(output: Str) -> Str {
-  output.cut_text("help or quit.\n").1 else panic("there was no help")
-}
-
 test "every line of a game from the east mirrors one from the west" (
   seed: u8,
   yours: Stance,
@@ -462,17 +419,6 @@ test "a tournament prints just what the model says" (seed: TournamentSeed) with 
   with_game(() => { _ = session.compare(seed) })
 }
 
-// Enough of one tap to finish a tournament. It answers the pauses too, and what's left over is
-// refused as cuts.
-fn whole_tournament(yours: Str, only_tap: Str) -> Text {
-  "tournament; {yours}" + "; {only_tap}".repeat(6 * 16)
-}
-
-fn day_of(output: Str, day: Int) -> Str {
-  (_, some(rest)) = output.cut_text("Day {day} of 7. ") else panic("there was no such day")
-  rest.cut_text("Ready for day").0
-}
-
 // The rivals that a line names, in alphabetical order.
 fn rivals_in(line: Str) -> Text {
   Rival.all
@@ -518,7 +464,7 @@ test "in a tournament the word is a mistake, and quitting crowns nobody" with sc
     expect lines_with(after_help(output), ["?", "Type ", "That takes", "Make the", "Goodbye"]) == [
       cut_prompt,
       cut_prompt,
-      "Type three whole numbers that add up to 12 or less, such as 4 4 4.",
+      cut_advice,
       cut_prompt,
       "That takes more paper than your 12 squares.",
       cut_prompt,
@@ -526,7 +472,7 @@ test "in a tournament the word is a mistake, and quitting crowns nobody" with sc
       "Make the other wrestler fall over, or push his heel out of the ring.",
       "Ready for day 2?",
       "Exchange 1 of 15. The computer has chosen. Your tap?",
-      "Type a spot from A to E and a strength from 1 to 3, such as B2.",
+      tap_advice,
       "Exchange 1 of 15. The computer has chosen. Your tap?",
       "Goodbye.",
     ]
@@ -548,7 +494,7 @@ test "a stray q goes on at a pause, and is a mistyped tap" with scenarios {
     output = transcript("--seed 1", "tournament; 4 4 4; q; Q; ?; QUIT; B2")
     expect lines_with(day_of(output, 2), ["?", "Type ", "Make the", "You tap", "Goodbye"]) == [
       tap_prompt(1),
-      "Type a spot from A to E and a strength from 1 to 3, such as B2.",
+      tap_advice,
       tap_prompt(1),
       "Make the other wrestler fall over, or push his heel out of the ring.",
       tap_prompt(1),
@@ -558,10 +504,9 @@ test "a stray q goes on at a pause, and is a mistyped tap" with scenarios {
 }
 
 test "a stray q is a mistyped cut" with scenarios {
-  advice = "Type three whole numbers that add up to 12 or less, such as 4 4 4."
   with_game(() => {
     output = transcript("--seed 1", each("q", "tournament; q"))
-    expect output.ends_with("{cut_prompt}\n{advice}\n{cut_prompt}\nGoodbye.\n")
+    expect output.ends_with("{cut_prompt}\n{cut_advice}\n{cut_prompt}\nGoodbye.\n")
   })
 }
 
@@ -661,8 +606,6 @@ test "single bouts and tournaments keep nothing of each other's" with scenarios 
   })
 }
 
-fn hints_in(output: Str) -> List<Text> { lines_with(output, ["Hint ", "No hint"]) }
-
 // Leaves out each answer to `hint`, and the question that's asked again after it.
 fn without_hints(output: Str) -> Text {
   var rest: Text = output
@@ -753,7 +696,6 @@ test "a hint counts the studying in, and changes nothing in a tournament" with s
 }
 
 test "only the word hint, at the tap question, asks for one" with scenarios {
-  cut_advice = "Type three whole numbers that add up to 12 or less, such as 4 4 4."
   with_game(() => {
     output = transcript("--seed 1", "hint; tournament; hint; 4 4 4; hint; hints")
     expect lines_with(after_help(output), ["?", "Type ", "Hint", "No hint"]) == [
@@ -765,7 +707,7 @@ test "only the word hint, at the tap question, asks for one" with scenarios {
       cut_prompt,
       "Ready for day 2?",
       tap_prompt(1),
-      "Type a spot from A to E and a strength from 1 to 3, such as B2.",
+      tap_advice,
       tap_prompt(1),
     ]
   })
