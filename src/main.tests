@@ -1,10 +1,9 @@
 // These tests run the real main on a simulated machine.
 import server/scenarios { run_command, start_command, wait }
-import ./computer
-import ./helpers { joins_the_wrestlers, plain_best_against, reflected, tap, tap_list }
+import ./helpers { joins_the_wrestlers, reflected, tap, tap_list }
+import ./model { Session }
 import ./rivals { Rival }
 import ./stance { Stance, cut }
-import ./study { Study }
 import ./taps { Tap, all_taps }
 import ./transcripts {
   after_help, cut_advice, cut_prompt, day_of, gives_away, hints_in, lines_with, mirrored_line,
@@ -19,180 +18,6 @@ fn computers_tap(seed: u8, yours: Tap) -> Text {
   rest.first_bytes(2)
 }
 
-// A plain model of a session, which says what to type and every line that should be printed after
-// the help. It shares the physics, the hat and the wording of reports, but none of main's steps.
-type Session {
-  you: Side,
-  rng: Rng,
-  typed: List<Text> = [],
-  lines: List<Text> = [],
-  day: Int? = none,        // in a tournament
-  latest: List<Tap> = [],  // up to five of your taps in this tournament
-  asks: List<Int> = [0],   // how often you type hint in each exchange, over and over
-}
-
-fn Session.show(edit self, bout: Bout) {
-  @lines += [""] + picture.draw(bout.ring, @you) + report.state(bout.ring, @you) + [""]
-}
-
-fn Session.ask_for_cut(edit self) { @lines += ["", cut_prompt] }
-
-fn Session.single_bout(edit self, yours: Stance, script: [Tap]) -> Verdict {
-  rival = Rival.all[@rng.below(6)]
-  @ask_for_cut()
-  @typed.push("{yours.height} {yours.feet} {yours.arms}")
-  @fight(yours, rival, script)
-}
-
-// What a hint should add about `own`, going by the odds that are printed after the tap.
-fn warning(bout: Bout, you: Side, own: Tap, odds: Str) -> Text {
-  var tenths = 0
-  for entry in odds.trim_suffix(".").split_text(", ") {
-    (label, some(percent)) = entry.trim_suffix("%").cut(' ') else panic("no percentage")
-    (west, east) = if you == :west { (own, tap(label)) } else { (tap(label), own) }
-    if bout.after(Taps { west, east }).verdict() is some(:won_by(winner)) and winner != you {
-      tenths += percent.replace(".", "").to_int() else panic("not a number")
-    }
-  }
-
-  if tenths == 0 { "" } else { " Risk of losing at once: {tenths / 10}.{tenths % 10}%." }
-}
-
-// Types `hint` as often as is wanted in this exchange, and returns whether one was used.
-fn Session.ask_for_hints(edit self, bout: Bout, hat: [Tap], used: Int) -> Bool {
-  times = @asks[bout.exchanges % @asks.size]
-  if times == 0 { return false }
-
-  odds = report.showdown(hat[0], rivals.Pick { tap: hat[0], hat })[1].replace("Its odds were ", "")
-  [label, percent, ..] = odds.words().list() else panic("no odds")
-  is_given = used < 3 and percent != "100.0%."
-  line: Text = if is_given {
-    best = plain_best_against(bout, @you, hat)
-    "Hint {used + 1} of 3: expect {label} ({percent.trim_suffix(",")}), and try {best.label()}."
-      + warning(bout, @you, best, odds)
-  } else if used == 3 {
-    "No hints left in this bout."
-  } else {
-    gives_away
-  }
-
-  for _ in 0..times {
-    @typed.push("hint")
-    @lines += [line, tap_prompt(bout.exchanges + 1)]
-  }
-
-  is_given
-}
-
-// Plays a bout to its end, making the taps in turn, over and over.
-fn Session.fight(edit self, yours: Stance, rival: Rival, script: [Tap]) -> Verdict {
-  its = cut(rival.height, rival.feet, rival.arms) catch _ { panic("the rival doesn't fit") }
-  @lines.push("You (@) take the {@you.name} side, against {rival.title} (O).")
-  @lines += ["You cut {report.body(yours)}", "It cut  {report.body(its)}"]
-
-  is_west = @you == :west
-  var bout = if is_west { Bout(yours, its) } else { Bout(its, yours) }
-  var hints_used = 0
-  @show(bout)
-  for exchange in 1..=15 {
-    its_side: Side = if is_west { :east } else { :west }
-    var lesson: rivals.Lesson? = none
-    if @day is some(day) and @latest.size == 5 {
-      study = Study { taps: @latest, tickets: [50, 100, 150, 200, 250, 300][day - 2] }
-      lesson = rivals.Lesson { study, answer: computer.best_answer(bout, its_side, study) }
-    }
-
-    hat = computer.plan(bout, its_side, lesson?.study)
-    drawn = hat[@rng.below(1000)]
-    own = script[(exchange - 1) % script.size]
-    @lines.push(tap_prompt(exchange))
-    if @ask_for_hints(bout, hat, hints_used) { hints_used += 1 }
-    @typed.push(own.label())
-    @lines += report.showdown(own, rivals.Pick { tap: drawn, hat, lesson })
-    @latest.push(own)
-    if @latest.size > 5 { _ = @latest.remove(0) }
-
-    (west, east) = if is_west { (own, drawn) } else { (drawn, own) }
-    bout = bout.after(Taps { west, east })
-    @show(bout)
-    if bout.verdict() is some(verdict) {
-      @lines.push(report.ending(bout, verdict, @you))
-      return verdict
-    }
-  }
-
-  panic("the bout didn't end")
-}
-
-fn Session.meet(edit self, pairing: Pairing, yours: Stance, script: [Tap]) -> Meeting {
-  higher = Rival.all[pairing.higher - 2]
-  if pairing.lower == 1 { return Meeting(pairing, @fight(yours, higher, script), @you) }
-
-  bout = rivals.fight(Rival.all[pairing.lower - 2], higher, edit @rng)
-  meeting = Meeting(pairing, bout.verdict() else panic("the bout didn't end"), :west)
-  @lines.push(bulletin.news(meeting, bout))
-  meeting
-}
-
-fn Session.tournament(edit self, yours: Stance, script: [Tap]) {
-  _ = @rng.below(6)
-  @ask_for_cut()
-  @lines += ["A tournament begins. You'll keep one wrestler for all 7 days.", cut_prompt]
-  @typed += ["tournament", "{yours.height} {yours.feet} {yours.arms}"]
-
-  @latest = []
-  var meetings = List<Meeting>()
-  for day in 1..=7 {
-    @day = day
-    @lines += ["", bulletin.heading(day)]
-    for lower in 1..=7 {
-      for higher in lower + 1..=7 {
-        if lower + higher == day + 1 or lower + higher == day + 8 {
-          meetings.push(@meet(Pairing { lower, higher }, yours, script))
-        }
-      }
-    }
-
-    @lines += [""] + bulletin.league_table(meetings) + [""]
-    if day < 7 {
-      @lines.push("Ready for day {day + 1}?")
-      @typed.push("")
-    }
-  }
-
-  @lines.push(bulletin.title(standings.champions(meetings)))
-  @day = none
-}
-
-// Ends the session, and returns what the real program prints for it, having compared the two.
-fn Session.compare(edit self, seed: Int) -> Text {
-  @ask_for_cut()
-  @lines.push("Goodbye.")
-  output = transcript("--seed {seed} --side {@you.name}", @typed.join("; "))
-  expect after_help(output).lines().map(line => copy line) == @lines
-  output
-}
-
-// Plays a bout with each cut, in both the model and the real program, and returns the verdicts.
-fn compare_with_model(seed: Int, you: Side, cuts: [Stance], script: [Tap]) -> List<Verdict> {
-  var session = Session { you, rng: random.new(seed) }, verdicts = List<Verdict>()
-  var wins = 0, losses = 0
-  for yours in cuts {
-    verdict = session.single_bout(yours, script)
-    verdicts.push(verdict)
-    if verdict is :won_by(winner) {
-      if winner == you { wins += 1 } else { losses += 1 }
-    }
-
-    session.lines.push(
-      "Score: you {wins}, computer {losses}. Cut again for another bout, or type quit."
-    )
-  }
-
-  _ = session.compare(seed)
-  verdicts
-}
-
 test "a session prints just what the model says" (
   seed: u8,
   you: Side,
@@ -200,16 +25,17 @@ test "a session prints just what the model says" (
   script: [Tap; 3],
 ) with scenarios {
   set_time_limit(120s)
-  with_game(() => { _ = compare_with_model(seed, you, cuts, script) })
+  var session = Session(seed, you)
+  session.single_bouts(cuts, script)
+  with_game(() => { session.compare() })
 }
 
 test "a session with a win, a loss and a draw is scored" with scenarios {
   set_time_limit(120s)
-  cuts = [cut(1, 5, 6), cut(4, 4, 4), cut(3, 6, 3)]
-  with_game(() => {
-    verdicts = compare_with_model(11, :west, cuts, [tap("C3")])
-    expect verdicts == [Verdict.won_by(:west), :drawn, :won_by(:east)]
-  })
+  var session = Session(seed: 11, you: :west)
+  verdicts = session.single_bouts([cut(1, 5, 6), cut(4, 4, 4), cut(3, 6, 3)], [tap("C3")])
+  expect verdicts == [Verdict.won_by(:west), :drawn, :won_by(:east)]
+  with_game(() => { session.compare() })
 }
 
 // The lines of a game's only bout, from the question of the exchange that should be its last to
@@ -414,9 +240,9 @@ test "a tournament prints just what the model says" (seed: TournamentSeed) with 
   yours = cut(height, feet, chooser.between(1, 12 - height - feet))
   script = List.filled_by(3, _ => all_taps[chooser.below(all_taps.size)])
 
-  var session = Session { you, rng: random.new(seed) }
+  var session = Session(seed, you)
   session.tournament(yours, script)
-  with_game(() => { _ = session.compare(seed) })
+  with_game(() => { session.compare() })
 }
 
 // The rivals that a line names, in alphabetical order.
@@ -588,15 +414,14 @@ test "help and mistakes aren't among the five taps" with scenarios {
 test "single bouts and tournaments keep nothing of each other's" with scenarios {
   set_time_limit(120s)
   script = [tap("A1"), tap("B1"), tap("A2")]
-  var session = Session { you: :west, rng: random.new(3) }, verdicts = List<Verdict>()
+  var session = Session(seed: 3, you: :west)
   for yours in [cut(2, 5, 5), cut(1, 5, 6)] {
-    verdicts.push(session.single_bout(cut(3, 5, 4), script))
-    session.lines.push(report.score(verdicts, :west))
+    session.single_bouts([cut(3, 5, 4)], script)
     session.tournament(yours, script)
   }
 
   with_game(() => {
-    output = session.compare(3)
+    output = session.compare()
     expect output.count("Score:") == 2
     for part in output.split_text("You (@) take").list()[1..].chunks(7) {
       expect were_studied(part[0]).size > 5 and not part[0].contains("It had studied")
@@ -779,25 +604,18 @@ test "a session with hints prints just what the model says" (
   asks: [Asks; 4],
 ) with scenarios {
   set_time_limit(120s)
-  var session = Session { you, rng: random.new(seed), asks: asks.map(times => Int(times)) }
-  var verdicts = List<Verdict>()
-  for yours in cuts {
-    verdicts.push(session.single_bout(yours, script))
-    session.lines.push(report.score(verdicts, you))
-  }
-
-  with_game(() => { _ = session.compare(seed) })
+  var session = Session(seed, you, asks.map(times => Int(times)))
+  session.single_bouts(cuts, script)
+  with_game(() => { session.compare() })
 }
 
 test "each bout of a tournament has its own three hints" with scenarios {
   set_time_limit(120s)
-  var session = Session { you: each(Side.all), rng: random.new(3), asks: [1, 0, 2] }
-  session.tournament(
-    cut(2, 5, 5),
-    tap_list("A1 B1 A2").map(own => if session.you == :west { own } else { own.mirrored() }),
-  )
+  (you, script) = each((Side.west, "A1 B1 A2"), (:east, "E1 D1 E2"))
+  var session = Session(seed: 3, you, asks: [1, 0, 2])
+  session.tournament(cut(2, 5, 5), tap_list(script))
   with_game(() => {
-    output = session.compare(3)
+    output = session.compare()
     for day in 2..=7 {
       expect hints_in(day_of(output, day))[0].starts_with("Hint 1 of 3")
     }
