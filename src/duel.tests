@@ -1,6 +1,6 @@
 // Your bouts against the computer, in whole games.
 import server/scenarios { start_command, wait }
-import ./helpers { joins_the_wrestlers, reflected, tap }
+import ./helpers { joins_the_wrestlers, reflected }
 import ./main { with_game }
 import ./taps { Tap }
 import ./transcripts { lines_with, time_is_up, transcript }
@@ -157,5 +157,33 @@ test "a wrestler who leans on a much taller or shorter one is joined to him" wit
     expect words[2..] == ["{leaner} stays up only by leaning on his opponent."]
     expect rows.any(row => joins_the_wrestlers(row))
     expect rows.join("").count("@") == 1 and rows.join("").count("O") == 1
+  })
+}
+
+test "one who topples with his heel over the edge is said to topple, and lies" with scenarios {
+  with_game(() => {
+    output = transcript("--seed 4", "4 3 1; D3; C1; C2")
+    (rows, words) = last_scene(output)
+    expect words[0]
+      == "You:      68.6 mm west, 2.6 mm over the edge, leaning 17.5° back (limit 17°)"
+    expect words[2..] == [
+      "Your wrestler topples over backward!",
+      "The computer's wrestler stays up only by leaning on his opponent.",
+    ]
+    expect rows.last_items(2)[0].starts_with("  @~~~~~~~~~|  ")
+    expect last_exchange(output, 3).last() == "The computer wins."
+  })
+}
+
+test "a fall and a step out on the same bounce are a draw, which scores nothing" with scenarios {
+  with_game(() => {
+    output = transcript("--seed 2126", "4 1 5; D2; E3; B2")
+    expect last_exchange(output, 3).last_items(4) == [
+      "Your wrestler falls flat on his face!",
+      "The computer's wrestler steps out of the ring!",
+      "",
+      "It's a draw.",
+    ]
+    expect output.contains("Score: you 0, computer 0.")
   })
 }

@@ -5,7 +5,7 @@ import ./helpers { tap }
 import ./model { Session }
 import ./stance { Stance, cut }
 import ./taps { Tap }
-import ./transcripts { after_help, mirrored_line, transcript }
+import ./transcripts { after_help, lines_with, mirrored_line, transcript }
 
 // Runs a scene on a simulated machine that has the real program installed.
 pub fn with_game(scene: fn()) { scenarios.run(main, autostart: false, scene) }
@@ -57,4 +57,21 @@ test "every line of a game from the east mirrors one from the west" (
 
 test "a bad option exits with 2" with scenarios {
   with_game(() => { expect run_command("--side north").exit_code == 2 })
+}
+
+test "a seed may be negative" with scenarios {
+  with_game(() => {
+    expect lines_with(transcript("--seed -5", "4 4 4; B2"), ["You (@)", "You tap"]) == [
+      "You (@) take the west side, against the Pagoda (O).",
+      "You tap B2. The computer taps E3.",
+    ]
+  })
+}
+
+test "a seed that isn't an integer starts no game" with scenarios {
+  with_game(() => {
+    outcome = run_command("--seed x")
+    expect outcome.exit_code == 2 and outcome.stdout == ""
+    expect outcome.stderr.contains("--seed has to be an integer")
+  })
 }

@@ -139,6 +139,36 @@ test "only the word hint, at the tap question, asks for one" with scenarios {
   })
 }
 
+test "a line that only starts with quit or help is a mistake" with scenarios {
+  with_game(() => {
+    output = transcript("--seed 1", "quit now; 4 4 4; quit now; help me")
+    expect lines_with(after_help(output), ["?", "Type ", "Make the", "Goodbye"]) == [
+      cut_prompt,
+      cut_advice,
+      cut_prompt,
+      tap_prompt(1),
+      tap_advice,
+      tap_prompt(1),
+      tap_advice,
+      tap_prompt(1),
+      "Goodbye.",
+    ]
+  })
+}
+
+test "help and quit work at a pause, on lines that end in CR LF" with scenarios {
+  with_game(() => {
+    output = transcript("--seed 1", "tournament\r; 4 4 4\r; ?\r;   Quit  \r")
+    expect lines_with(after_help(output), ["Day ", "Ready", "Make the", "Type ", "Goodbye"]) == [
+      "Day 1 of 7. You rest.",
+      "Ready for day 2?",
+      "Make the other wrestler fall over, or push his heel out of the ring.",
+      "Ready for day 2?",
+      "Goodbye.",
+    ]
+  })
+}
+
 test "the last answer is read even if its line has no ending" with scenarios {
   answers = each("4 4 4", "4 4 4; B2", "4 4 4; hint", "tournament; q", "tournament; 4 4 4; go")
   with_game(() => {

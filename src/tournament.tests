@@ -7,7 +7,9 @@ import ./model { Session }
 import ./rivals { Rival }
 import ./stance { cut }
 import ./taps { Side, all_taps }
-import ./transcripts { after_help, day_of, lines_with, mirrored_line, transcript, whole_tournament }
+import ./transcripts {
+  after_help, cut_prompt, day_of, lines_with, mirrored_line, transcript, whole_tournament,
+}
 
 // A tournament takes seconds, so there are few seeds. Each gives its own side, cut and taps.
 type TournamentSeed = Int where 0 <= it < 12
@@ -60,6 +62,48 @@ test "a tournament follows its schedule, and counts every bout" with scenarios {
     counts = table_counts(output)
     expect counts.all(row => row[..3].sum() == 6) and counts.sum(row => row[3]) == 42
     expect lines_with(output, ["champion", "title is shared"]).size == 1
+  })
+}
+
+// The rows of the last day's table, and then a blank line and the title.
+fn final_lines(output: Str) -> List<Text> {
+  (_, some(rest)) = day_of(output, 7).cut_text("Points\n") else panic("there was no table")
+  rest.cut_text("\n\n{cut_prompt}").0.lines().map(line => copy line)
+}
+
+test "two who are level at the top, and drew their bout, share the title" with scenarios {
+  set_time_limit(120s)
+  with_game(() => {
+    output = transcript("--seed 36", whole_tournament("1 5 6", "A2"))
+    expect day_of(output, 5).contains("\nThe Tortoise and the Crab draw.\n")
+    expect final_lines(output) == [
+      "   1  The Tortoise    4      1     1       9",
+      "   1  The Crab        4      1     1       9",
+      "   3  The Mantis      3      0     3       6",
+      "   4  You             3      0     3       6",
+      "   5  The Pagoda      2      1     3       5",
+      "   6  The Ox          2      0     4       4",
+      "   7  The Crane       1      1     4       3",
+      "",
+      "The title is shared by the Tortoise and the Crab.",
+    ]
+  })
+}
+
+test "you can be the champion, and a shared rank skips the next" with scenarios {
+  set_time_limit(120s)
+  with_game(() => {
+    expect final_lines(transcript("--seed 38", whole_tournament("1 5 6", "A2"))) == [
+      "   1  You             5      0     1      10",
+      "   2  The Pagoda      4      0     2       8",
+      "   3  The Ox          3      1     2       7",
+      "   3  The Tortoise    3      1     2       7",
+      "   5  The Crab        3      0     3       6",
+      "   6  The Mantis      1      0     5       2",
+      "   7  The Crane       1      0     5       2",
+      "",
+      "You are the champion!",
+    ]
   })
 }
 
