@@ -22,7 +22,7 @@ pub fn Bout.new(west: Stance, east: Stance) -> Bout {
 
 pub spec fn Bout.stance(self, side: Side) -> Stance { @ring.figure(side).stance }
 
-pub fn Bout.is_down(self, side: Side) -> Bool { @ring.fall(side) is not none }
+fn Bout.is_down(self, side: Side) -> Bool { @ring.fall(side) is not none }
 
 // How far a wrestler's feet are from where they started, toward the opponent's end.
 pub spec fn Bout.advance(self, side: Side) -> Int {

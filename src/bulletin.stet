@@ -22,8 +22,12 @@ pub fn news(meeting: Meeting, bout: Bout) -> Text {
   (lower, higher) = (meeting.pairing.lower, meeting.pairing.higher)
   winner = meeting.winner else return "{capitalized(lower)} and {name(higher)} draw."
   loser = if winner == lower { higher } else { lower }
-  has_fall = bout.is_down(:west) or bout.is_down(:east)
-  how = if has_fall { "in exchange {bout.exchanges}" } else { "on the judges' decision" }
+  how = if bout.ring.has_fall() {
+    "in exchange {bout.exchanges}"
+  } else {
+    "on the judges' decision"
+  }
+
   "{capitalized(winner)} beats {name(loser)} {how}."
 }
 

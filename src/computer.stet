@@ -1,6 +1,6 @@
 // The computer's player. It works from the bout, and from any study of earlier taps. It's never
 // given the tap that the other player is about to make.
-import ./bout { Bout, exchange_mirrors, verdict_mirrors }
+import ./bout { Bout, exchange_mirrors }
 import ./figure { ring_radius }
 import ./strategy { ticket_count }
 import ./study { Study }

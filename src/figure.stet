@@ -17,7 +17,7 @@ const half_force_distance = 45 * mm
 const underfoot_distance = 15 * mm
 
 // An opponent to lean on lets a wrestler go this far past his tipping angle.
-pub const propped_angle = 17 * degree
+const propped_angle = 17 * degree
 
 pub data Figure {
   stance: Stance,
@@ -109,10 +109,10 @@ pub fn Figure.shaken(self, taps: Taps) -> Figure {
   claim never panics
   claim result.is_within(200_000)
 
-  near = @jolt(taps.west)
-  far = @jolt(taps.east)
-  shove = near.shove + far.shove
-  hop = rising_with(percent(near.lift + far.lift, 17), @stance.height, damping: 2)
+  own = @jolt(taps.west)
+  opponents = @jolt(taps.east)
+  shove = own.shove + opponents.shove
+  hop = rising_with(percent(own.lift + opponents.lift, 17), @stance.height, damping: 2)
   tilt = rising_with(percent(shove, 170), @stance.height, damping: 28)
   spring = percent(@lean - @stance.resting_lean(), 14)
   @moved(slide: percent(shove, 83) + hop, tilt: tilt - spring)

@@ -199,7 +199,7 @@ pub fn ending(bout: Bout, verdict: Verdict, you: Side) -> Text {
     :drawn => "It's a draw."
   }
 
-  if bout.is_down(:west) or bout.is_down(:east) { return outcome }
+  if bout.ring.has_fall() { return outcome }
   "{time_is_up} {who_is_ahead(bout, verdict, you)}. {outcome}"
 }
 

@@ -58,7 +58,8 @@ pub fn Ring.is_leaning(self, side: Side) -> Bool {
   @fall(side) is none and @figure(side).needs_support()
 }
 
-fn Ring.has_fall(self) -> Bool {
+// Whether somebody is down.
+pub fn Ring.has_fall(self) -> Bool {
   claim result == any side: Side { @fall(side) is not none }
 
   @fall(:west) is not none or @fall(:east) is not none
