@@ -10,7 +10,7 @@ const win = 1_000_000
 
 // Ground counts for more as the judges' decision nears, or the computer would let itself be nudged
 // back to keep its poise. Each degree of lean costs more than the one before.
-fn standing(bout: Bout, side: Side) -> Int {
+fn footing(bout: Bout, side: Side) -> Int {
   claim if not bout.is_over() { -win / 2 < result < win / 2 }
 
   figure = bout.ring.figure(side)
@@ -32,7 +32,7 @@ pub fn worth(bout: Bout, side: Side) -> Int {
   match bout.verdict() {
     some(:won_by(winner)) => if winner == side { win } else { -win }
     some(:drawn) => 0
-    none => standing(bout, side) - standing(bout, side.other())
+    none => footing(bout, side) - footing(bout, side.other())
   }
 }
 
@@ -48,12 +48,12 @@ spec fn stands_as_well(better: Bout, worse: Bout, side: Side) -> Bool {
     and ahead.lean.abs() <= behind.lean.abs()
 }
 
-proof fn standing_is_ordered(better: Bout, worse: Bout, side: Side) {
+proof fn footing_is_ordered(better: Bout, worse: Bout, side: Side) {
   require not better.is_over(), not worse.is_over(), better.exchanges == worse.exchanges
   require stands_as_well(better, worse, side)
-  claim standing(better, side) >= standing(worse, side)
+  claim footing(better, side) >= footing(worse, side)
   claim if better.ring.figure(side).ground > worse.ring.figure(side).ground {
-    standing(better, side) > standing(worse, side)
+    footing(better, side) > footing(worse, side)
   }
 
   ahead = better.ring.figure(side)
@@ -75,8 +75,8 @@ pub proof fn worth_favors_ground_and_balance(better: Bout, worse: Bout, side: Si
     worth(better, side) > worth(worse, side)
   }
 
-  standing_is_ordered(better, worse, side)
-  standing_is_ordered(worse, better, side.other())
+  footing_is_ordered(better, worse, side)
+  footing_is_ordered(worse, better, side.other())
 }
 
 spec fn leads_to_win(bout: Bout, side: Side, own: Tap, reply: Tap, winner: Side) -> Bool {
@@ -146,7 +146,7 @@ spec fn exact_total(bout: Bout, side: Side, own: Tap, replies: [Tap]) -> Int {
   replies.sum(reply => payoff(bout, side, own, reply))
 }
 
-fn total(bout: Bout, side: Side, own: Tap, replies: [Tap]) -> Int {
+fn total_payoff(bout: Bout, side: Side, own: Tap, replies: [Tap]) -> Int {
   require not bout.is_over(), replies.size <= ticket_count
   claim never panics
   claim result == exact_total(bout, side, own, replies)
@@ -169,7 +169,7 @@ proof fn outclassed_totals_less(bout: Bout, side: Side, tap: Tap, other: Tap, re
 }
 
 // For each choice, its total against the taps that were studied, and then against every tap.
-fn totals(bout: Bout, side: Side, study: Study) -> List<(Int, Int)> {
+fn ratings(bout: Bout, side: Side, study: Study) -> List<(Int, Int)> {
   require not bout.is_over()
   claim never panics
   claim result.size == 15 and every at in 0..15 {
@@ -178,7 +178,7 @@ fn totals(bout: Bout, side: Side, study: Study) -> List<(Int, Int)> {
   }
 
   taps = choices(side)
-  taps.map(own => (total(bout, side, own, study.taps), total(bout, side, own, taps)))
+  taps.map(own => (total_payoff(bout, side, own, study.taps), total_payoff(bout, side, own, taps)))
 }
 
 fn highest(scores: [(Int, Int)]) -> Int {
@@ -191,7 +191,7 @@ fn highest(scores: [(Int, Int)]) -> Int {
 
 // The tap with the highest total against those that were studied. Among equals it takes the highest
 // total against every tap, since that one can't be outclassed.
-pub fn best_answer(bout: Bout, side: Side, study: Study) -> Tap {
+pub fn favored_tap(bout: Bout, side: Side, study: Study) -> Tap {
   require not bout.is_over()
   claim never panics
   claim every other: Tap {
@@ -201,7 +201,7 @@ pub fn best_answer(bout: Bout, side: Side, study: Study) -> Tap {
   claim every other: Tap { not is_outclassed(bout, side, result, other) }
 
   taps = choices(side)
-  scores = totals(bout, side, study)
+  scores = ratings(bout, side, study)
   best = highest(scores)
   prove every at in 0..15 { not is_outclassed(bout, side, taps[best], taps[at]) } by {
     prove scores[at] <= scores[best]
@@ -222,7 +222,7 @@ spec fn comes_before(tap: Tap, other: Tap, side: Side) -> Bool {
 
 // The tap with the highest total against every ticket in the opponent's hat. Among equals it takes
 // the nearest to its own end, and then the softest.
-pub fn best_against(bout: Bout, side: Side, hat: [Tap]) -> Tap {
+pub fn suggested_tap(bout: Bout, side: Side, hat: [Tap]) -> Tap {
   require not bout.is_over(), hat.size == ticket_count
   claim never panics
   claim every other: Tap {
@@ -235,7 +235,7 @@ pub fn best_against(bout: Bout, side: Side, hat: [Tap]) -> Tap {
     }
   }
 
-  choices(side).max_by(own => total(bout, side, own, hat)) else panic("there are no taps")
+  choices(side).max_by(own => total_payoff(bout, side, own, hat)) else panic("there are no taps")
 }
 
 // Returns the hat that the computer draws its tap from.
@@ -248,10 +248,10 @@ pub fn plan(bout: Bout, side: Side, study: Study? = none) -> List<Tap> uses noth
     every other: Tap { not is_outclassed(bout, side, tap, other) }
   }
 
-  // The best answer to what was studied has the study's tickets, on top of its share of the rest.
-  claim if study is some(habit) {
-    every ticket in ticket_count - habit.tickets..ticket_count {
-      result[ticket] == best_answer(bout, side, habit)
+  // The favored tap has the study's tickets, on top of its share of the rest.
+  claim if study is some(studied) {
+    every ticket in ticket_count - studied.tickets..ticket_count {
+      result[ticket] == favored_tap(bout, side, studied)
     }
   }
 
@@ -264,9 +264,9 @@ pub fn plan(bout: Bout, side: Side, study: Study? = none) -> List<Tap> uses noth
     row_is_not_outclassed(rows, bout, side, taps, row)
   }
 
-  habit = study else return tickets.map(row => taps[row])
-  rest = strategy.rescaled(tickets, ticket_count - habit.tickets)
-  rest.map(row => taps[row]) + List.filled(habit.tickets, best_answer(bout, side, habit))
+  studied = study else return tickets.map(row => taps[row])
+  rest = strategy.rescaled(tickets, ticket_count - studied.tickets)
+  rest.map(row => taps[row]) + List.filled(studied.tickets, favored_tap(bout, side, studied))
 }
 
 spec fn is_sure_win(bout: Bout, side: Side, tap: Tap, winner: Side) -> Bool {
@@ -337,15 +337,15 @@ proof fn total_mirrors(bout: Bout, side: Side, own: Tap, replies: [Tap], swapped
   }
 }
 
-pub proof fn best_answer_mirrors(bout: Bout, side: Side, study: Study, swapped: Study) {
+pub proof fn favored_tap_mirrors(bout: Bout, side: Side, study: Study, swapped: Study) {
   require not bout.is_over(), swapped.is_mirror_of(study)
-  claim best_answer(bout.mirrored(), side.other(), swapped)
-    == best_answer(bout, side, study).mirrored()
+  claim favored_tap(bout.mirrored(), side.other(), swapped)
+    == favored_tap(bout, side, study).mirrored()
 
   prove choices(side.other()) == choices(side).map(tap => tap.mirrored())
 
-  scores = totals(bout, side, study)
-  others = totals(bout.mirrored(), side.other(), swapped)
+  scores = ratings(bout, side, study)
+  others = ratings(bout.mirrored(), side.other(), swapped)
   prove every at in 0..15 { others[at] == scores[at] } by {
     total_mirrors(bout, side, choices(side)[at], study.taps, swapped.taps)
     total_mirrors(bout, side, choices(side)[at], choices(side), choices(side.other()))
@@ -367,18 +367,18 @@ pub proof fn studied_plan_mirrors(
     == plan(bout, side, study)[ticket].mirrored()
 
   table_mirrors(bout, side)
-  best_answer_mirrors(bout, side, study, swapped)
+  favored_tap_mirrors(bout, side, study, swapped)
   prove choices(side.other()) == choices(side).map(tap => tap.mirrored())
 }
 
 // So is the best tap against a hat, if the hat is mirrored too.
-pub proof fn best_against_mirrors(bout: Bout, side: Side, hat: [Tap], swapped: [Tap]) {
+pub proof fn suggested_tap_mirrors(bout: Bout, side: Side, hat: [Tap], swapped: [Tap]) {
   require not bout.is_over(), hat.size == ticket_count, swapped.size == ticket_count
   require every at in 0..ticket_count { swapped[at] == hat[at].mirrored() }
-  claim best_against(bout.mirrored(), side.other(), swapped)
-    == best_against(bout, side, hat).mirrored()
+  claim suggested_tap(bout.mirrored(), side.other(), swapped)
+    == suggested_tap(bout, side, hat).mirrored()
 
-  across = best_against(bout.mirrored(), side.other(), swapped)
-  total_mirrors(bout, side, best_against(bout, side, hat), hat, swapped)
+  across = suggested_tap(bout.mirrored(), side.other(), swapped)
+  total_mirrors(bout, side, suggested_tap(bout, side, hat), hat, swapped)
   total_mirrors(bout, side, across.mirrored(), hat, swapped)
 }

@@ -1,18 +1,18 @@
-import ./helpers { pair, plain_best_against, played, replayed, tap_list }
+import ./helpers { pair, plain_suggested_tap, played, replayed, tap_list }
 import ./stance { Stance, cut }
 import ./schedule
 
 test "the scoring weighs ground against lean" {
   // Both are 30 mm back. Their leans are 28% and 6% of their limits.
   opening = Bout(cut(4, 4, 4), cut(5, 6, 1))
-  expect standing(opening, :west) == -30_000 - 28 * 226
+  expect footing(opening, :west) == -30_000 - 28 * 226
   expect worth(opening, :west) == 6 * 182 - 28 * 226
 
   // After six exchanges, ground counts double.
   later = played(cut(4, 4, 4), cut(4, 4, 4), List.filled(6, pair("A1", "E1")))
   expect later.exchanges == 6
   expect later.ring.west.ground == -25_518 and 100 * later.ring.west.lean / 18_000 == 36
-  expect standing(later, :west) == 2 * -25_518 - 36 * 242
+  expect footing(later, :west) == 2 * -25_518 - 36 * 242
 }
 
 test "no tap in the hat is beaten everywhere" (west: Stance, east: Stance, script: List<Taps>) {
@@ -89,12 +89,12 @@ test "the opening tap is a real mix" {
   expect Set.of(plan(Bout(cut(4, 4, 4), cut(6, 3, 3)), :east)).size > 1
 }
 
-fn answer_of_the_crane(habit: Str) -> Text {
+fn favored_by_the_crane(studied: Str) -> Text {
   opening = Bout(cut(4, 4, 4), cut(5, 2, 5))
-  best_answer(opening, :east, Study { taps: tap_list(habit), tickets: 100 }).label()
+  favored_tap(opening, :east, Study { taps: tap_list(studied), tickets: 100 }).label()
 }
 
-test answer_of_the_crane {
+test favored_by_the_crane {
   "A2 A2 A2 A2 A2" => "B3"
   "A2 A2 A2 A2 C3" => "D3"
   "C3 A2 A2 A2 A2" => "D3"
@@ -107,22 +107,22 @@ fn gains(bout: Bout, better: Tap, worse: Tap, replies: [Tap]) -> List<Int> {
   })
 }
 
-fn expect_best_and_allowed(bout: Bout, habit: [Tap]) {
-  answer = best_answer(bout, :east, Study { taps: habit, tickets: 50 })
+fn expect_best_and_allowed(bout: Bout, studied: [Tap]) {
+  favored = favored_tap(bout, :east, Study { taps: studied, tickets: 50 })
   for other in all_taps {
-    expect gains(bout, other, answer, habit).sum() <= 0
-    overall = gains(bout, other, answer, all_taps)
+    expect gains(bout, other, favored, studied).sum() <= 0
+    overall = gains(bout, other, favored, all_taps)
     expect overall.any(gain => gain < 0) or overall.all(gain => gain == 0)
   }
 }
 
-test "no tap is a better answer to a habit, or beats the answer everywhere" (
+test "no tap is a better answer to the studied taps than the favored one, or outclasses it" (
   west: Stance,
   east: Stance,
   script: List<Taps>,
-  habit: [Tap; 5],
+  studied: [Tap; 5],
 ) {
-  expect_best_and_allowed(played(west, east, script), habit)
+  expect_best_and_allowed(played(west, east, script), studied)
 }
 
 // Every outcome is then a whole win, draw or loss, so many taps have the same total.
@@ -132,34 +132,34 @@ test "nor in the last exchange, which is full of ties" {
   expect_best_and_allowed(bout, List.filled(5, each(all_taps)))
 }
 
-test "the answer gets its tickets, and the rest keep their proportions and mirror" (
+test "the favored tap gets its tickets, and the rest keep their proportions and mirror" (
   west: Stance,
   east: Stance,
   script: List<Taps>,
-  habit: [Tap; 5],
+  studied: [Tap; 5],
   day: schedule.Day,
 ) {
   bout = played(west, east, script)
-  study = Study { taps: habit, tickets: 50 * (day - 1) }
+  study = Study { taps: studied, tickets: 50 * (day - 1) }
   usual = plan(bout, :east)
   hat = plan(bout, :east, study)
-  answer = best_answer(bout, :east, study)
+  favored = favored_tap(bout, :east, study)
   expect hat.size == 1000
 
   // How many thousandths of a ticket each tap has beyond its exact share of the rest.
   excesses = all_taps.map(tap => {
-    rest = hat.count(ticket => ticket == tap) - if tap == answer { study.tickets } else { 0 }
+    rest = hat.count(ticket => ticket == tap) - if tap == favored { study.tickets } else { 0 }
     1000 * rest - (1000 - study.tickets) * usual.count(ticket => ticket == tap)
   })
 
   // Each is within a ticket, and moving a ticket from one to another would bring them no nearer.
   expect excesses.all(one => one.abs() < 1000 and excesses.all(other => one - other <= 1000))
 
-  swapped = Study { ..study, taps: habit.map(tap => tap.mirrored()) }
+  swapped = Study { ..study, taps: studied.map(tap => tap.mirrored()) }
   expect plan(bout.mirrored(), :west, swapped) == hat.map(tap => tap.mirrored())
 }
 
-test "the best tap against a hat is the plain version's" (
+test "the suggested tap is the plain version's" (
   west: Stance,
   east: Stance,
   script: List<Taps>,
@@ -167,13 +167,13 @@ test "the best tap against a hat is the plain version's" (
 ) {
   bout = played(west, east, script)
   hat = plan(bout, side.other())
-  expect best_against(bout, side, hat) == plain_best_against(bout, side, hat)
+  expect suggested_tap(bout, side, hat) == plain_suggested_tap(bout, side, hat)
 }
 
 // In the last exchange, many taps win against a hat that holds just one.
-test "among equals, the best tap is the nearest to its own end, and then the softest" {
+test "among equals, the suggested tap is the nearest to its own end, and then the softest" {
   bout = played(cut(4, 4, 4), cut(4, 4, 4), List.filled(14, pair("A1", "E1")))
   side = each(Side.all)
   hat = List.filled(1000, each(all_taps))
-  expect best_against(bout, side, hat) == plain_best_against(bout, side, hat)
+  expect suggested_tap(bout, side, hat) == plain_suggested_tap(bout, side, hat)
 }

@@ -38,9 +38,9 @@ pub fn replayed(west: Stance, east: Stance, moves: Str) -> Bout {
   bout
 }
 
-// A plain version of computer.best_against. It tries the taps outward from this side's own end, and
-// keeps the first of the best.
-pub fn plain_best_against(bout: Bout, side: Side, hat: [Tap]) -> Tap {
+// A plain version of computer.suggested_tap. It tries the taps outward from this side's own end,
+// and keeps the first of the best.
+pub fn plain_suggested_tap(bout: Bout, side: Side, hat: [Tap]) -> Tap {
   order = match side {
     :west => tap_list("A1 A2 A3 B1 B2 B3 C1 C2 C3 D1 D2 D3 E1 E2 E3")
     :east => tap_list("E1 E2 E3 D1 D2 D3 C1 C2 C3 B1 B2 B3 A1 A2 A3")

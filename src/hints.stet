@@ -40,7 +40,7 @@ pub fn coach(bout: Bout, you: Side, hat: [Tap], used: HintsUsed) -> Coaching use
   }
 
   claim if result is :given(hint) {
-    hint.number == used + 1 and hint.suggestion == computer.best_against(bout, you, hat)
+    hint.number == used + 1 and hint.suggestion == computer.suggested_tap(bout, you, hat)
   }
 
   // The risk counts every ticket that beats the suggestion. If it's 0, no draw can make you lose.
@@ -59,7 +59,7 @@ pub fn coach(bout: Bout, you: Side, hat: [Tap], used: HintsUsed) -> Coaching use
   // If every ticket is on one tap, the likeliest tap is sure to be the one that was drawn.
   if hat.all(ticket => ticket == hat[0]) { return :would_give_away }
 
-  suggestion = computer.best_against(bout, you, hat)
+  suggestion = computer.suggested_tap(bout, you, hat)
   risk = hat.count(ticket => loses_at_once(bout, you, suggestion, ticket))
   :given(Hint { number: used + 1, suggestion, risk })
 }

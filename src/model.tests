@@ -5,7 +5,7 @@ import random { Rng }
 import ./bout { Bout, Verdict }
 import ./bulletin
 import ./computer
-import ./helpers { plain_best_against, tap }
+import ./helpers { plain_suggested_tap, tap }
 import ./picture
 import ./report
 import ./rivals { Rival }
@@ -62,7 +62,7 @@ fn Session.ask_for_hints(edit self, bout: Bout, hat: [Tap], used: Int) -> Bool {
   [label, percent, ..] = odds.words().list() else panic("no odds")
   is_given = used < 3 and percent != "100.0%."
   line: Text = if is_given {
-    best = plain_best_against(bout, @you, hat)
+    best = plain_suggested_tap(bout, @you, hat)
     "Hint {used + 1} of 3: expect {label} ({percent.trim_suffix(",")}), and try {best.label()}."
       + warning(bout, @you, best, odds)
   } else if used == 3 {
@@ -94,7 +94,7 @@ fn Session.fight(edit self, yours: Stance, rival: Rival, script: [Tap]) -> Verdi
     var lesson: rivals.Lesson? = none
     if @day is some(day) and @latest.size == 5 {
       study = Study { taps: @latest, tickets: [50, 100, 150, 200, 250, 300][day - 2] }
-      lesson = rivals.Lesson { study, answer: computer.best_answer(bout, its_side, study) }
+      lesson = rivals.Lesson { study, favored: computer.favored_tap(bout, its_side, study) }
     }
 
     hat = computer.plan(bout, its_side, lesson?.study)

@@ -123,7 +123,7 @@ pub fn hint(coaching: Coaching, hat: [Tap]) -> Text {
 
 fn studied(lesson: Lesson) -> Text {
   taps = lesson.study.taps.map(tap => tap.label()).join(" ")
-  "It had studied {taps}, and put {lesson.study.tickets} tickets on {lesson.answer.label()}."
+  "It had studied {taps}, and put {lesson.study.tickets} tickets on {lesson.favored.label()}."
 }
 
 pub fn showdown(yours: Tap, pick: Pick) -> List<Text> {

@@ -16,7 +16,7 @@ test "the showdown gives both taps, and the hat that the computer's came from" {
 
 test "what was studied comes right after the odds" {
   study = Study { taps: tap_list("A2 B1 A2 A2 C3"), tickets: 100 }
-  pick = Pick { tap: tap("E1"), hat: [tap("E1")], lesson: Lesson { study, answer: tap("D3") } }
+  pick = Pick { tap: tap("E1"), hat: [tap("E1")], lesson: Lesson { study, favored: tap("D3") } }
   expect showdown(tap("D2"), pick)[1..]
     == ["Its odds were E1 100.0%.", "It had studied A2 B1 A2 A2 C3, and put 100 tickets on D3."]
 }

@@ -25,7 +25,7 @@ pub fn Rival.stance(self) -> Stance {
 pub fn pick_rival(edit rng: Rng) -> Rival uses nothing { Rival.all[rng.below(Rival.all.size)] }
 
 // What the computer studied, and the tap that it put the study's tickets on.
-pub data Lesson { study: Study, answer: Tap }
+pub data Lesson { study: Study, favored: Tap }
 
 pub data Pick { tap: Tap, hat: List<Tap>, lesson: Lesson? = none }
 
@@ -36,7 +36,7 @@ pub fn pick_tap(bout: Bout, side: Side, study: Study?, edit rng: Rng) -> Pick us
   // The lesson that's told is the one that filled the hat.
   claim result.lesson?.study == study
   claim if result.lesson is some(told) {
-    told.answer == computer.best_answer(bout, side, told.study)
+    told.favored == computer.favored_tap(bout, side, told.study)
   }
 
   // One draw decides it, and that's among all of the tickets.
@@ -46,8 +46,11 @@ pub fn pick_tap(bout: Bout, side: Side, study: Study?, edit rng: Rng) -> Pick us
     and result.tap == result.hat[drawn]
 
   hat = computer.plan(bout, side, study)
-  lesson =
-    study.map(habit => Lesson { study: habit, answer: computer.best_answer(bout, side, habit) })
+  lesson = study.map(studied => Lesson {
+    study: studied,
+    favored: computer.favored_tap(bout, side, studied),
+  })
+
   Pick { tap: hat[rng.below(hat.size)], hat, lesson }
 }
 

@@ -1,4 +1,4 @@
-// What a rival in a tournament knows of the player's habits.
+// What a rival in a tournament knows of the player's taps.
 import ./schedule { Day }
 import ./taps { Tap }
 
@@ -7,7 +7,7 @@ const tickets_per_day = 50
 
 type Stake = Int where 0 <= it <= 300
 
-// The player's latest taps, oldest first, and the tickets that go on the best answer to them.
+// The player's latest taps, oldest first, and the tickets that go on the tap that it favors.
 pub data Study { taps: List<Tap>, tickets: Stake } where taps.size == remembered
 
 pub spec fn Study.is_mirror_of(self, other: Study) -> Bool {

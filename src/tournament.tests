@@ -119,7 +119,7 @@ fn expect_studies_from_the_sixth_exchange(output: Str) {
   expect were_studied(output).size > 5
 }
 
-test "rivals study a habit, and swapping sides gives the same results" with scenarios {
+test "rivals study a repeated tap, and swapping sides gives the same results" with scenarios {
   set_time_limit(120s)
   with_game(() => {
     west = transcript("--seed 1", whole_tournament("1 5 6", "A2"))
