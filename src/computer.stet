@@ -101,6 +101,11 @@ fn payoff(bout: Bout, side: Side, own: Tap, reply: Tap) -> Int {
 fn choices(side: Side) -> List<Tap> {
   claim result.size == 15 and every tap: Tap { result.has(tap) }
 
+  // Each side's choices are the mirror image of the other's, one for one.
+  claim every at in 0..15 {
+    result[at] == if side == :west { all_taps[at] } else { all_taps[at].mirrored() }
+  }
+
   all_taps.map(tap => if side == :west { tap } else { tap.mirrored() })
 }
 
@@ -304,8 +309,6 @@ proof fn table_mirrors(bout: Bout, side: Side) {
   claim payoff_table(bout.mirrored(), side.other(), choices(side.other()))
     == payoff_table(bout, side, choices(side))
 
-  prove choices(side.other()) == choices(side).map(tap => tap.mirrored())
-
   rows = payoff_table(bout, side, choices(side))
   swapped = payoff_table(bout.mirrored(), side.other(), choices(side.other()))
   prove every own in 0..rows.size {
@@ -321,7 +324,6 @@ pub proof fn plan_mirrors(bout: Bout, side: Side, ticket: Int) {
   claim plan(bout.mirrored(), side.other())[ticket] == plan(bout, side)[ticket].mirrored()
 
   table_mirrors(bout, side)
-  prove choices(side.other()) == choices(side).map(tap => tap.mirrored())
 }
 
 proof fn total_mirrors(bout: Bout, side: Side, own: Tap, replies: [Tap], swapped: [Tap]) {
@@ -341,8 +343,6 @@ pub proof fn favored_tap_mirrors(bout: Bout, side: Side, study: Study, swapped: 
   require not bout.is_over(), swapped.is_mirror_of(study)
   claim favored_tap(bout.mirrored(), side.other(), swapped)
     == favored_tap(bout, side, study).mirrored()
-
-  prove choices(side.other()) == choices(side).map(tap => tap.mirrored())
 
   scores = ratings(bout, side, study)
   others = ratings(bout.mirrored(), side.other(), swapped)
@@ -368,7 +368,6 @@ pub proof fn studied_plan_mirrors(
 
   table_mirrors(bout, side)
   favored_tap_mirrors(bout, side, study, swapped)
-  prove choices(side.other()) == choices(side).map(tap => tap.mirrored())
 }
 
 // So is the best tap against a hat, if the hat is mirrored too.
