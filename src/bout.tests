@@ -1,4 +1,4 @@
-import ./helpers { pair, repeated }
+import ./helpers { bout_ended_by_repeating, pair }
 import ./stance { cut }
 
 test "a bout never starts already over" (west: Stance, east: Stance) {
@@ -6,11 +6,13 @@ test "a bout never starts already over" (west: Stance, east: Stance) {
 }
 
 test "twins who mirror each other's taps draw" (stance: Stance, taps: Taps) {
-  expect repeated(stance, stance, Taps { ..taps, east: taps.west.mirrored() }).verdict() == :drawn
+  expect bout_ended_by_repeating(stance, stance, Taps { ..taps, east: taps.west.mirrored() })
+      .verdict()
+    == :drawn
 }
 
 test "the judges give a stalled bout to whoever has advanced further" {
-  bout = repeated(cut(4, 4, 4), cut(4, 4, 4), pair("A2", "E1"))
+  bout = bout_ended_by_repeating(cut(4, 4, 4), cut(4, 4, 4), pair("A2", "E1"))
   expect bout.exchanges == 15 and not bout.is_down(:east)
   expect bout.ring.position(:west).abs() < bout.ring.position(:east)
   expect bout.verdict() == :won_by(:west)
@@ -18,19 +20,19 @@ test "the judges give a stalled bout to whoever has advanced further" {
 
 test "the judges favor the east side alike, and call a tie a draw" {
   even = cut(4, 4, 4)
-  expect repeated(even, even, pair("A1", "E2")).verdict() == :won_by(:east)
+  expect bout_ended_by_repeating(even, even, pair("A1", "E2")).verdict() == :won_by(:east)
 
-  tied = repeated(even, even, pair("A1", "E1"))
+  tied = bout_ended_by_repeating(even, even, pair("A1", "E1"))
   expect tied.exchanges == 15 and not tied.is_down(:west) and tied.verdict() == :drawn
 }
 
 test "a fall ends the bout at once" {
-  bout = repeated(cut(4, 4, 4), cut(10, 1, 1), pair("C3", "C3"))
+  bout = bout_ended_by_repeating(cut(4, 4, 4), cut(10, 1, 1), pair("C3", "C3"))
   expect bout.exchanges == 1 and bout.ring.fall(:east) == :on_back
   expect bout.verdict() == :won_by(:west)
 }
 
 test "two falls on the same bounce are a draw" {
-  bout = repeated(cut(4, 4, 4), cut(4, 4, 4), pair("C3", "C3"))
+  bout = bout_ended_by_repeating(cut(4, 4, 4), cut(4, 4, 4), pair("C3", "C3"))
   expect bout.is_down(:west) and bout.is_down(:east) and bout.verdict() == :drawn
 }

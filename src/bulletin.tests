@@ -1,4 +1,4 @@
-import ./helpers { pair, repeated, replayed, tournament_with }
+import ./helpers { bout_after, bout_ended_by_repeating, calm_bout, pair, tournament_with }
 import ./schedule { Pairing }
 import ./stance { cut }
 
@@ -12,22 +12,22 @@ fn news_of(bout: Bout) -> Text {
 }
 
 test "a fall is told with its exchange, and the winner first" {
-  toppled = replayed(cut(4, 4, 4), cut(10, 1, 1), "C3/C3")
+  toppled = bout_after(cut(4, 4, 4), cut(10, 1, 1), "C3/C3")
   expect news_of(toppled) == "The Crane beats the Crab in exchange 1."
   expect news_of(toppled.mirrored()) == "The Crab beats the Crane in exchange 1."
 }
 
 test "the 15th exchange ends in the judges' decision only if nobody is down" {
-  calm = "A1/E1 ".repeat(14)
-  expect news_of(replayed(cut(4, 4, 4), cut(4, 4, 4), calm + "A2/E1"))
+  calm = calm_bout(exchanges: 14)
+  expect news_of(calm.after(pair("A2", "E1")))
     == "The Crane beats the Crab on the judges' decision."
-  expect news_of(replayed(cut(4, 4, 4), cut(4, 4, 4), calm + "C3/D3"))
-    == "The Crab beats the Crane in exchange 15."
+  expect news_of(calm.after(pair("C3", "D3"))) == "The Crab beats the Crane in exchange 15."
 }
 
 test "two falls and an exact tie are both told as a draw, with the lower number first" {
   taps = each(pair("C3", "C3"), pair("A1", "E1"))
-  expect news_of(repeated(cut(4, 4, 4), cut(4, 4, 4), taps)) == "The Crane and the Crab draw."
+  expect news_of(bout_ended_by_repeating(cut(4, 4, 4), cut(4, 4, 4), taps))
+    == "The Crane and the Crab draw."
 }
 
 test "the table lines up under its headings" {

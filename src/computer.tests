@@ -1,4 +1,6 @@
-import ./helpers { pair, plain_suggested_tap, played, replayed, tap_list }
+import ./helpers {
+  bout_after, bout_skipping_endings, calm_bout, pair, plain_suggested_tap, tap_list,
+}
 import ./stance { Stance, cut }
 import ./schedule
 
@@ -9,14 +11,14 @@ test "the scoring weighs ground against lean" {
   expect worth(opening, :west) == 6 * 182 - 28 * 226
 
   // After six exchanges, ground counts double.
-  later = played(cut(4, 4, 4), cut(4, 4, 4), List.filled(6, pair("A1", "E1")))
+  later = calm_bout(exchanges: 6)
   expect later.exchanges == 6
   expect later.ring.west.ground == -25_518 and 100 * later.ring.west.lean / 18_000 == 36
   expect footing(later, :west) == 2 * -25_518 - 36 * 242
 }
 
 test "no tap in the hat is beaten everywhere" (west: Stance, east: Stance, script: List<Taps>) {
-  bout = played(west, east, script)
+  bout = bout_skipping_endings(west, east, script)
   for tap in Set.of(plan(bout, :east)) {
     for other in all_taps {
       gains = all_taps.map(reply => {
@@ -41,13 +43,13 @@ fn guarantee(bout: Bout, side: Side) -> Int {
 // Two perfect mixes have guarantees that add up to 0. Rounding can cost each side 8,000 points, and
 // the unrounded mixes can be 3,000 short.
 test "knowing the odds gains next to nothing" (west: Stance, east: Stance, script: List<Taps>) {
-  bout = played(west, east, script)
+  bout = bout_skipping_endings(west, east, script)
   expect guarantee(bout, :west) + guarantee(bout, :east) > -20_000
 }
 
 // In the last exchange every outcome is a whole win or loss, so rounding costs the most.
 test "knowing the odds gains next to nothing when the judges are about to decide" {
-  bout = replayed(
+  bout = bout_after(
     cut(4, 2, 3),
     cut(4, 4, 4),
     "E3/A1 C2/E3 C1/B1 E3/C2 B3/A1 C1/A2 B1/A2 C3/A1 E1/D3 A1/A1 E2/D1 B2/E2 E2/A3 A2/B3",
@@ -81,7 +83,7 @@ test "where nobody can fall, knowing the odds gains less than a millimeter" {
 }
 
 test "the hat is mirrored on the other side" (west: Stance, east: Stance, script: List<Taps>) {
-  bout = played(west, east, script)
+  bout = bout_skipping_endings(west, east, script)
   expect plan(bout.mirrored(), :west) == plan(bout, :east).map(tap => tap.mirrored())
 }
 
@@ -122,12 +124,12 @@ test "no tap is a better answer to the studied taps than the favored one, or out
   script: List<Taps>,
   studied: [Tap; 5],
 ) {
-  expect_best_and_allowed(played(west, east, script), studied)
+  expect_best_and_allowed(bout_skipping_endings(west, east, script), studied)
 }
 
 // Every outcome is then a whole win, draw or loss, so many taps have the same total.
 test "nor in the last exchange, which is full of ties" {
-  bout = played(cut(4, 4, 4), cut(4, 4, 4), List.filled(14, pair("A1", "E1")))
+  bout = calm_bout(exchanges: 14)
   expect bout.exchanges == 14
   expect_best_and_allowed(bout, List.filled(5, each(all_taps)))
 }
@@ -139,7 +141,7 @@ test "the favored tap gets its tickets, and the rest keep their proportions and 
   studied: [Tap; 5],
   day: schedule.Day,
 ) {
-  bout = played(west, east, script)
+  bout = bout_skipping_endings(west, east, script)
   study = Study { taps: studied, tickets: 50 * (day - 1) }
   usual = plan(bout, :east)
   hat = plan(bout, :east, study)
@@ -165,14 +167,14 @@ test "the suggested tap is the plain version's" (
   script: List<Taps>,
   side: Side,
 ) {
-  bout = played(west, east, script)
+  bout = bout_skipping_endings(west, east, script)
   hat = plan(bout, side.other())
   expect suggested_tap(bout, side, hat) == plain_suggested_tap(bout, side, hat)
 }
 
 // In the last exchange, many taps win against a hat that holds just one.
 test "among equals, the suggested tap is the nearest to its own end, and then the softest" {
-  bout = played(cut(4, 4, 4), cut(4, 4, 4), List.filled(14, pair("A1", "E1")))
+  bout = calm_bout(exchanges: 14)
   side = each(Side.all)
   hat = List.filled(1000, each(all_taps))
   expect suggested_tap(bout, side, hat) == plain_suggested_tap(bout, side, hat)

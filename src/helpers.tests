@@ -1,7 +1,8 @@
 import ./bout { Bout, Verdict }
 import ./computer { worth }
+import ./ring { Ring }
 import ./schedule { Pairing, pairings }
-import ./stance { Stance }
+import ./stance { Stance, cut }
 import ./standings { Meeting }
 import ./taps { Side, Tap, Taps, all_taps }
 
@@ -13,8 +14,15 @@ pub fn tap_list(labels: Str) -> List<Tap> { labels.words().map(label => tap(labe
 
 pub fn pair(west: Str, east: Str) -> Taps { Taps { west: tap(west), east: tap(east) } }
 
+// Plays exchanges that are written as west's tap and then east's, as in "A1/E2 C3/C3".
+pub fn bout_after(west: Stance, east: Stance, moves: Str) -> Bout {
+  var bout = Bout(west, east)
+  for move in moves.words() { bout = bout.after(pair(move[..2], move[3..])) }
+  bout
+}
+
 // Plays the script, leaving out any exchange that would end the bout.
-pub fn played(west: Stance, east: Stance, script: [Taps]) -> Bout {
+pub fn bout_skipping_endings(west: Stance, east: Stance, script: [Taps]) -> Bout {
   var bout = Bout(west, east)
   for taps in script {
     next = bout.after(taps)
@@ -25,17 +33,22 @@ pub fn played(west: Stance, east: Stance, script: [Taps]) -> Bout {
 }
 
 // Plays the same exchange until the bout is over.
-pub fn repeated(west: Stance, east: Stance, taps: Taps) -> Bout {
+pub fn bout_ended_by_repeating(west: Stance, east: Stance, taps: Taps) -> Bout {
   var bout = Bout(west, east)
   while not bout.is_over() { bout = bout.after(taps) }
   bout
 }
 
-// Plays exchanges that are written as west's tap and then east's, as in "A1/E2 C3/C3".
-pub fn replayed(west: Stance, east: Stance, moves: Str) -> Bout {
-  var bout = Bout(west, east)
-  for move in moves.words() { bout = bout.after(pair(move[..2], move[3..])) }
-  bout
+// Twins tap softly behind themselves, so they stay level and neither is near a fall.
+pub fn calm_bout(exchanges: Int) -> Bout {
+  bout_after(cut(4, 4, 4), cut(4, 4, 4), "A1/E1 ".repeat(exchanges))
+}
+
+// Unlike a bout, a ring takes any number of exchanges, and even those that come after a fall.
+pub fn ring_after(west: Stance, east: Stance, script: [Taps]) -> Ring {
+  var ring = Ring(west, east)
+  for taps in script { ring = ring.after(taps) }
+  ring
 }
 
 // A plain version of computer.suggested_tap. It tries the taps outward from this side's own end,

@@ -1,4 +1,4 @@
-import ./helpers { pair, played, tap }
+import ./helpers { calm_bout, pair, tap }
 import ./stance { cut }
 
 fn opening() -> Bout { Bout(cut(5, 4, 3), cut(3, 6, 3)) }
@@ -25,7 +25,7 @@ test "one ticket on another tap is doubt enough for a hint" {
 }
 
 test "a draw isn't a loss, whether both fall or the judges tie" {
-  last = played(cut(4, 4, 4), cut(4, 4, 4), List.filled(14, pair("A1", "E1")))
+  last = calm_bout(exchanges: 14)
   (bout, taps) =
     each((Bout(cut(4, 4, 4), cut(4, 4, 4)), pair("C3", "C3")), (last, pair("A1", "E1")))
   expect bout.after(taps).verdict() == :drawn

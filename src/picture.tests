@@ -1,14 +1,15 @@
 import random
 import ./bout { Bout }
-import ./helpers { joins_the_wrestlers, pair, reflected, replayed }
+import ./helpers {
+  bout_after, bout_ended_by_repeating, joins_the_wrestlers, pair, reflected, ring_after,
+}
 import ./report
 import ./rivals { Rival }
 import ./stance { Stance, cut }
 import ./taps { Taps, all_taps }
 
 test "a mirrored ring is drawn mirrored" (west: Stance, east: Stance, script: List<Taps>) {
-  var ring = Ring(west, east)
-  for taps in script { ring = ring.after(taps) }
+  ring = ring_after(west, east, script)
   expect wrestlers(ring.mirrored(), :east) == wrestlers(ring, :west).map(line => reflected(line))
 }
 
@@ -36,9 +37,7 @@ test "a wrestler who topples backward lies behind his feet" {
 }
 
 test "a wrestler who steps out is drawn standing" {
-  var ring = Ring(cut(2, 5, 5), cut(2, 9, 1))
-  for _ in 0..15 { ring = ring.after(pair("A2", "A1")) }
-
+  ring = bout_ended_by_repeating(cut(2, 5, 5), cut(2, 9, 1), pair("A2", "A1")).ring
   lines = wrestlers(ring, :west)
   expect ring.fall(:east) == :out_of_ring
   expect lines[0].contains("O") and not lines.any(line => line.contains("~"))
@@ -74,12 +73,12 @@ test "both heads are drawn, however a bout goes" (yours: Stance, rival: Rival, s
 }
 
 test "a tall wrestler who topples at the edge keeps his head" {
-  ring = replayed(cut(9, 1, 2), cut(5, 2, 5), "D1/E3 D3/A1 E3/D3").ring
+  ring = bout_after(cut(9, 1, 2), cut(5, 2, 5), "D1/E3 D3/A1 E3/D3").ring
   expect ring.fall(:west) == :on_back and shows_both_heads(ring, :west)
 }
 
 test "a wrestler who falls at his opponent's feet keeps his head" {
-  ring = replayed(cut(5, 5, 1), cut(5, 5, 2), "A3/D2 A1/D3 C1/D3").ring
+  ring = bout_after(cut(5, 5, 1), cut(5, 5, 2), "A3/D2 A1/D3 C1/D3").ring
   expect ring.fall(:east) == :on_face and shows_both_heads(ring, :west)
 }
 
@@ -107,9 +106,9 @@ test "a heel is drawn past the ring just when he's said to step out" (
 // last cell, or past it.
 test "one who falls across his opponent's feet doesn't hide that they're out" {
   bout = each(
-    replayed(cut(9, 1, 2), cut(5, 5, 2), "B2/D1 B3/C2 A1/A1 C2/D1 A3/D1 C2/D1 C3/C3"),
-    replayed(cut(10, 1, 1), cut(6, 5, 1), "B3/C1 B2/C1 C2/E1 B3/D1 C2/D1 A2/B3"),
-    replayed(cut(10, 1, 1), cut(8, 3, 1), "B3/C1 B1/C2 A3/C1 A2/D1 A1/B2 C1/D1 C2/C3"),
+    bout_after(cut(9, 1, 2), cut(5, 5, 2), "B2/D1 B3/C2 A1/A1 C2/D1 A3/D1 C2/D1 C3/C3"),
+    bout_after(cut(10, 1, 1), cut(6, 5, 1), "B3/C1 B2/C1 C2/E1 B3/D1 C2/D1 A2/B3"),
+    bout_after(cut(10, 1, 1), cut(8, 3, 1), "B3/C1 B1/C2 A3/C1 A2/D1 A1/B2 C1/D1 C2/C3"),
   )
   expect bout.ring.fall(:west) == :on_face and bout.ring.fall(:east) == :out_of_ring
   for ring in [bout.ring, bout.ring.mirrored()] {

@@ -1,4 +1,4 @@
-import ./helpers { pair, repeated, tap, tap_list }
+import ./helpers { bout_after, bout_ended_by_repeating, pair, tap, tap_list }
 import ./hints { Hint }
 import ./stance { cut }
 import ./study { Study }
@@ -91,20 +91,19 @@ test "the printed positions and lean read back as the real ones" (ring: Ring, yo
   }
 }
 
-fn news(west: Stance, east: Stance, west_tap: Str, east_tap: Str, times: Int = 1) -> Text {
-  var ring = Ring(west, east)
-  for _ in 0..times { ring = ring.after(pair(west_tap, east_tap)) }
-  state(ring, :west)[2..].join(" ")
-}
+fn trouble_in(bout: Bout) -> Text { state(bout.ring, :west)[2..].join(" ") }
 
 test "each kind of trouble is reported" {
   even = cut(4, 4, 4)
-  expect news(even, even, "A3", "B3") == "Your wrestler stays up only by leaning on his opponent."
-  expect news(cut(4, 1, 1), cut(4, 4, 1), "A3", "B3") == "Your wrestler falls flat on his face!"
-  expect news(even, cut(10, 1, 1), "C3", "C3") == "The computer's wrestler topples over backward!"
-  expect news(even, even, "C3", "C3")
+  expect trouble_in(bout_after(even, even, "A3/B3"))
+    == "Your wrestler stays up only by leaning on his opponent."
+  expect trouble_in(bout_after(cut(4, 1, 1), cut(4, 4, 1), "A3/B3"))
+    == "Your wrestler falls flat on his face!"
+  expect trouble_in(bout_after(even, cut(10, 1, 1), "C3/C3"))
+    == "The computer's wrestler topples over backward!"
+  expect trouble_in(bout_after(even, even, "C3/C3"))
     == "Your wrestler topples over backward! The computer's wrestler topples over backward!"
-  expect news(cut(2, 5, 5), cut(2, 9, 1), "A2", "A1", times: 15)
+  expect trouble_in(bout_ended_by_repeating(cut(2, 5, 5), cut(2, 9, 1), pair("A2", "A1")))
     == "The computer's wrestler steps out of the ring!"
 }
 
@@ -116,7 +115,7 @@ test "after a fall, the ending only names the winner" {
 }
 
 test "the judges find neither ahead in an exact tie" {
-  tied = repeated(cut(4, 4, 4), cut(4, 4, 4), pair("A1", "E1"))
+  tied = bout_ended_by_repeating(cut(4, 4, 4), cut(4, 4, 4), pair("A1", "E1"))
   expect ending(tied, :drawn, you: each(Side.all))
     == "Time is up, and the judges measure who has advanced further: neither. It's a draw."
 }

@@ -1,4 +1,4 @@
-import ./helpers { pair, played }
+import ./helpers { bout_after, bout_skipping_endings, pair, ring_after }
 import ./stance { cut }
 import ./taps { all_taps }
 
@@ -28,11 +28,10 @@ test "swapped wrestlers end in mirrored places" (
   second: Stance,
   script: List<Taps>,
 ) {
-  var ring = Ring(first, second), swapped = Ring(second, first)
-  for taps in script {
-    ring = ring.after(taps)
-    swapped = swapped.after(taps.mirrored())
-    expect swapped == ring.mirrored()
+  mirrored_script = script.map(taps => taps.mirrored())
+  for done in 1..=script.size {
+    ring = ring_after(first, second, script[..done])
+    expect ring_after(second, first, mirrored_script[..done]) == ring.mirrored()
     expect ring.position(:west) + first.half_base() <= ring.position(:east) - second.half_base()
   }
 }
@@ -45,7 +44,7 @@ fn are_bodies_apart(ring: Ring) -> Bool {
 }
 
 test "nobody leans through his opponent" (west: Stance, east: Stance, script: List<Taps>) {
-  ring = played(west, east, script).ring
+  ring = bout_skipping_endings(west, east, script).ring
   for west_tap in all_taps {
     for east_tap in all_taps {
       expect are_bodies_apart(ring.after(Taps { west: west_tap, east: east_tap }))
@@ -55,18 +54,7 @@ test "nobody leans through his opponent" (west: Stance, east: Stance, script: Li
 
 // Random taps seldom get this close. A search over every pair of stances found these.
 test "wrestlers who are driven toe to toe stop there" {
-  var ring = Ring(cut(1, 5, 1), cut(9, 2, 1))
-  for taps in [
-    pair("B3", "D3"),
-    pair("B3", "D1"),
-    pair("B3", "E1"),
-    pair("B1", "B2"),
-    pair("A3", "B1"),
-    pair("C3", "C3"),
-  ] {
-    ring = ring.after(taps)
-  }
-
+  ring = bout_after(cut(1, 5, 1), cut(9, 2, 1), "B3/D3 B3/D1 B3/E1 B1/B2 A3/B1 C3/C3").ring
   expect ring.position(:east) - ring.position(:west) == (8 + 5) * mm
   expect are_bodies_apart(ring)
 }

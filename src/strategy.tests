@@ -1,6 +1,6 @@
 import ./bout { Bout }
 import ./computer { plan, worth }
-import ./helpers { played, replayed }
+import ./helpers { bout_after, bout_skipping_endings }
 import ./stance { Stance, cut }
 import ./taps { Side, Taps, all_taps }
 
@@ -89,12 +89,12 @@ fn expect_all_but_perfect(ours: [List<Int>], theirs: [List<Int>]) {
 }
 
 test "the unrounded mix is all but perfect" (west: Stance, east: Stance, script: List<Taps>) {
-  bout = played(west, east, script)
+  bout = bout_skipping_endings(west, east, script)
   expect_all_but_perfect(table_for(bout, :west), table_for(bout, :east))
 }
 
 test "so is the mix for a last exchange that's slow to learn" {
-  bout = replayed(
+  bout = bout_after(
     cut(3, 8, 1),
     cut(5, 5, 2),
     "E3/A1 C1/E1 A3/C1 B1/A3 A1/E2 C1/A2 C2/D3 A2/D2 E2/E1 C2/B2 C2/A2 E3/A1 D2/C2 E1/C2",
@@ -103,7 +103,7 @@ test "so is the mix for a last exchange that's slow to learn" {
 }
 
 test "the hat is that mix, to within a ticket" (west: Stance, east: Stance, script: List<Taps>) {
-  bout = played(west, east, script)
+  bout = bout_skipping_endings(west, east, script)
   hat = plan(bout, :west)
   for row, chance in exact_chances(table_for(bout, :west)) {
     expect (F64(hat.count(tap => tap == all_taps[row])) - 1000.0 * chance).abs() < 1.0
