@@ -1,5 +1,6 @@
 import ./helpers {
-  bout_after, bout_skipping_endings, calm_bout, pair, plain_suggested_tap, tap_list,
+  bout_after, bout_skipping_endings, calm_bout, expect_not_outclassed, gains, plain_suggested_tap,
+  tap_list,
 }
 import ./stance { Stance, cut }
 import ./schedule
@@ -17,18 +18,9 @@ test "the scoring weighs ground against lean" {
   expect footing(later, :west) == 2 * -25_518 - 36 * 242
 }
 
-test "no tap in the hat is beaten everywhere" (west: Stance, east: Stance, script: List<Taps>) {
+test "no tap in the hat is outclassed" (west: Stance, east: Stance, script: List<Taps>) {
   bout = bout_skipping_endings(west, east, script)
-  for tap in Set.of(plan(bout, :east)) {
-    for other in all_taps {
-      gains = all_taps.map(reply => {
-        worth(bout.after(Taps { west: reply, east: other }), :east)
-          - worth(bout.after(Taps { west: reply, east: tap }), :east)
-      })
-
-      expect gains.any(gain => gain < 0) or gains.all(gain => gain == 0)
-    }
-  }
+  for tap in Set.of(plan(bout, :east)) { expect_not_outclassed(bout, tap) }
 }
 
 // What the hat earns on average against the reply that's worst for it.
@@ -102,20 +94,10 @@ test favored_by_the_crane {
   "C3 A2 A2 A2 A2" => "D3"
 }
 
-fn gains(bout: Bout, better: Tap, worse: Tap, replies: [Tap]) -> List<Int> {
-  replies.map(reply => {
-    worth(bout.after(Taps { west: reply, east: better }), :east)
-      - worth(bout.after(Taps { west: reply, east: worse }), :east)
-  })
-}
-
 fn expect_best_and_allowed(bout: Bout, studied: [Tap]) {
   favored = favored_tap(bout, :east, Study { taps: studied, tickets: 50 })
-  for other in all_taps {
-    expect gains(bout, other, favored, studied).sum() <= 0
-    overall = gains(bout, other, favored, all_taps)
-    expect overall.any(gain => gain < 0) or overall.all(gain => gain == 0)
-  }
+  for other in all_taps { expect gains(bout, other, favored, studied).sum() <= 0 }
+  expect_not_outclassed(bout, favored)
 }
 
 test "no tap is a better answer to the studied taps than the favored one, or outclasses it" (

@@ -51,6 +51,22 @@ pub fn ring_after(west: Stance, east: Stance, script: [Taps]) -> Ring {
   ring
 }
 
+// How much more the east side scores with `better` than with `worse`, against each reply.
+pub fn gains(bout: Bout, better: Tap, worse: Tap, replies: [Tap]) -> List<Int> {
+  replies.map(reply => {
+    worth(bout.after(Taps { west: reply, east: better }), :east)
+      - worth(bout.after(Taps { west: reply, east: worse }), :east)
+  })
+}
+
+// No other tap of the east side's is as good against every reply, and better against some.
+pub fn expect_not_outclassed(bout: Bout, chosen: Tap) {
+  for other in all_taps {
+    overall = gains(bout, other, chosen, all_taps)
+    expect overall.any(gain => gain < 0) or overall.all(gain => gain == 0)
+  }
+}
+
 // A plain version of computer.suggested_tap. It tries the taps outward from this side's own end,
 // and keeps the first of the best.
 pub fn plain_suggested_tap(bout: Bout, side: Side, hat: [Tap]) -> Tap {
