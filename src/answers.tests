@@ -39,6 +39,6 @@ test "a strength is a number or a word" {
   expect parse_tap(each("d3", "d 3", "d hard")) == Tap { spot: :d, strength: :hard }
 }
 
-test "anything else isn't a tap" {
+test "a line that isn't one spot and one strength isn't a tap" {
   expect parse_tap(each("", "b", "2", "b0", "b4", "f1", "b22", "b2 c1", "é1")) fails Mistake { .. }
 }

@@ -18,7 +18,7 @@ test "the judges give a stalled bout to whoever has advanced further" {
   expect bout.verdict() == :won_by(:west)
 }
 
-test "the judges favor the east side alike, and call a tie a draw" {
+test "the judges give the east side a bout that it leads, and call a tie a draw" {
   even = cut(4, 4, 4)
   expect bout_ended_by_repeating(even, even, pair("A1", "E2")).verdict() == :won_by(:east)
 

@@ -34,7 +34,11 @@ fn guarantee(bout: Bout, side: Side) -> Int {
 
 // Two perfect mixes have guarantees that add up to 0. Rounding can cost each side 8,000 points, and
 // the unrounded mixes can be 3,000 short.
-test "knowing the odds gains next to nothing" (west: Stance, east: Stance, script: List<Taps>) {
+test "knowing the computer's odds gains next to nothing" (
+  west: Stance,
+  east: Stance,
+  script: List<Taps>,
+) {
   bout = bout_skipping_endings(west, east, script)
   expect guarantee(bout, :west) + guarantee(bout, :east) > -20_000
 }
@@ -100,7 +104,7 @@ fn expect_best_and_allowed(bout: Bout, studied: [Tap]) {
   expect_not_outclassed(bout, favored)
 }
 
-test "no tap is a better answer to the studied taps than the favored one, or outclasses it" (
+test "the favored tap is best against those studied, and isn't outclassed" (
   west: Stance,
   east: Stance,
   script: List<Taps>,
@@ -110,7 +114,7 @@ test "no tap is a better answer to the studied taps than the favored one, or out
 }
 
 // Every outcome is then a whole win, draw or loss, so many taps have the same total.
-test "nor in the last exchange, which is full of ties" {
+test "in a last exchange that's full of ties, the favored tap is best and isn't outclassed" {
   bout = calm_bout(exchanges: 14)
   expect bout.exchanges == 14
   expect_best_and_allowed(bout, List.filled(5, each(all_taps)))

@@ -36,7 +36,7 @@ test "longer arms win a shoving match, and so does height" {
   expect plain.pushed_by(strong).ground < strong.pushed_by(plain).ground < -12 * mm
 }
 
-test "a push and its recoil, worked by hand" {
+test "a push and its recoil are as worked out by hand" {
   short = Figure { stance: cut(2, 4, 6), ground: -10 * mm, lean: 0 }
   tall = Figure { stance: cut(7, 3, 2), ground: -10 * mm, lean: 0 }
 
@@ -50,7 +50,7 @@ test "a push and its recoil, worked by hand" {
 
 test "nobody is pushed from out of reach" { expect even(-30).pushed_by(even(-30)) == even(-30) }
 
-test "he falls only once he's past a limit" {
+test "a wrestler falls only once he's past a limit" {
   distant = even(-60)
   expect even(-30, 18).fall(distant) is none
   expect even(-30, 19).fall(distant) == :on_face

@@ -13,7 +13,7 @@ test "a mirrored ring is drawn mirrored" (west: Stance, east: Stance, script: Li
   expect wrestlers(ring.mirrored(), :east) == wrestlers(ring, :west).map(line => reflected(line))
 }
 
-test "a wrestler who leans in" {
+test "a wrestler who leans in is drawn sloping, with his arms out" {
   expect draw(Ring(cut(5, 4, 3), cut(3, 6, 3)).after(pair("B2", "E1")), :west) == [
     "                                    @",
     "                                   /-------------- O",

@@ -60,7 +60,7 @@ test "at a pause, quit leaves and any other line goes on" with scenarios {
   })
 }
 
-test "in a tournament the word is a mistake, and quitting crowns nobody" with scenarios {
+test "in a tournament, typing tournament is a mistake and quitting crowns nobody" with scenarios {
   ending = each("; quit; b2", "")
   with_game(() => {
     typed = "TOURNAMENT; tournament; 9 9 9; 4 4 4; help; ; tournament{ending}"
@@ -114,14 +114,14 @@ test "mistakes and help cost no turn, and don't change the computer's tap" with 
   })
 }
 
-test "the word is a mistyped tap in a single bout" with scenarios {
+test "in a single bout, typing tournament is a mistyped tap" with scenarios {
   with_game(() => {
     output = transcript("--seed 1", "4 4 4; tournament")
     expect output.contains("Type a spot") and not output.contains("A tournament begins")
   })
 }
 
-test "only the word hint, at the tap question, asks for one" with scenarios {
+test "only the word hint, at the tap question, asks for a hint" with scenarios {
   with_game(() => {
     output = transcript("--seed 1", "hint; tournament; hint; 4 4 4; hint; hints")
     expect lines_with(after_help(output), ["?", "Type ", "Hint", "No hint"]) == [

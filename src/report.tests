@@ -64,7 +64,7 @@ test "a refused hint says why, and names no tap" (only: Tap) {
     == "No hint this time, as it would give away the computer's tap. You haven't used one."
 }
 
-test "the opening state, from the east side" {
+test "from the east side, the opening positions give yours first" {
   expect state(Ring(cut(4, 4, 4), cut(5, 6, 1)), :east) == [
     "You:      30.0 mm east, 33.0 mm from the edge, leaning 1.3° forward (limit 20°)",
     "Computer: 30.0 mm west, 35.0 mm from the edge, leaning 5.2° forward (limit 18°)",

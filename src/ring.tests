@@ -17,7 +17,7 @@ test "a wrestler who is thrown forward can end up leaning on his opponent" {
   expect ring.west.needs_support() and not ring.has_fall()
 }
 
-test "the same jolts fell narrow feet, and nothing moves after the fall" (taps: Taps) {
+test "hard taps from behind fell narrow feet, and nothing moves after the fall" (taps: Taps) {
   fallen = Ring(cut(4, 1, 1), cut(4, 4, 1)).after(pair("A3", "B3"))
   expect fallen.fall(:west) == :on_face
   expect fallen.after(taps) == fallen

@@ -13,7 +13,7 @@ test "a missing or negative part can't pay for another" {
   expect cut(-8, 10, 10) fails :missing_part
 }
 
-test "an even cut's body" {
+test "an even cut's body has the expected sizes and angles" {
   even = cut(4, 4, 4)
   expect (even.shoulder_height(), even.half_base(), even.reach()) == (50 * mm, 7 * mm, 40 * mm)
   expect (even.resting_lean(), even.tipping_angle()) == (5200, 18 * degree)

@@ -9,7 +9,7 @@ fn ticket_counts(rows: List<List<Int>>) -> List<Int> {
   List.filled_by(rows.size, row => tickets.count(ticket => ticket == row))
 }
 
-test "games whose best mix is known" {
+test "a game whose best mix is known gets that mix" {
   expect ticket_counts([[1, -1], [-1, 1]]) == [500, 500]
   expect ticket_counts([[3, 0], [0, 1]]) == [250, 750]
   expect ticket_counts([[0, -1, 2], [1, 0, -1], [-2, 1, 0]]) == [250, 500, 250]
@@ -93,7 +93,7 @@ test "the unrounded mix is all but perfect" (west: Stance, east: Stance, script:
   expect_all_but_perfect(table_for(bout, :west), table_for(bout, :east))
 }
 
-test "so is the mix for a last exchange that's slow to learn" {
+test "the unrounded mix is all but perfect in a last exchange that's slow to learn" {
   bout = bout_after(
     cut(3, 8, 1),
     cut(5, 5, 2),
@@ -102,7 +102,11 @@ test "so is the mix for a last exchange that's slow to learn" {
   expect_all_but_perfect(table_for(bout, :west), table_for(bout, :east))
 }
 
-test "the hat is that mix, to within a ticket" (west: Stance, east: Stance, script: List<Taps>) {
+test "the hat is within a ticket of the unrounded mix" (
+  west: Stance,
+  east: Stance,
+  script: List<Taps>,
+) {
   bout = bout_skipping_endings(west, east, script)
   hat = plan(bout, :west)
   for row, chance in exact_chances(table_for(bout, :west)) {

@@ -158,7 +158,7 @@ test "a studying rival's tap and odds don't depend on the tap that you then type
   })
 }
 
-test "help and mistakes aren't among the five taps" with scenarios {
+test "help and mistakes aren't among the five taps that a rival studies" with scenarios {
   with_game(() => {
     output =
       transcript("--seed 1", "tournament; 2 5 5; c3; tournament; A1; help; B1; z9; A1; A2; B1; A1")

@@ -52,7 +52,7 @@ test "a bout has three hints" with scenarios {
   })
 }
 
-test "help or a mistake between two askings uses no second hint" with scenarios {
+test "typing hint again after help or a mistake uses no second hint" with scenarios {
   with_game(() => {
     expect hints_in(transcript("--seed 1", "5 4 3; hint; z9; help;  Hint ; B2; hint")) == [
       "Hint 1 of 3: expect C3 (52.8%), and try D2.",
