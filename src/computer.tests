@@ -2,21 +2,9 @@ import ./helpers {
   bout_after, bout_skipping_endings, calm_bout, expect_not_outclassed, gains, plain_suggested_tap,
   tap_list,
 }
-import ./stance { Stance, cut }
 import ./schedule
-
-test "the scoring weighs ground against lean" {
-  // Both are 30 mm back. Their leans are 28% and 6% of their limits.
-  opening = Bout(cut(4, 4, 4), cut(5, 6, 1))
-  expect footing(opening, :west) == -30_000 - 28 * 226
-  expect worth(opening, :west) == 6 * 182 - 28 * 226
-
-  // After six exchanges, ground counts double.
-  later = calm_bout(exchanges: 6)
-  expect later.exchanges == 6
-  expect later.ring.west.ground == -25_518 and 100 * later.ring.west.lean / 18_000 == 36
-  expect footing(later, :west) == 2 * -25_518 - 36 * 242
-}
+import ./stance { Stance, cut }
+import ./taps { Taps, all_taps }
 
 test "no tap in the hat is outclassed" (west: Stance, east: Stance, script: List<Taps>) {
   bout = bout_skipping_endings(west, east, script)

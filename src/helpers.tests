@@ -1,7 +1,7 @@
 import ./bout { Bout, Verdict }
-import ./computer { worth }
 import ./ring { Ring }
 import ./schedule { Pairing, pairings }
+import ./scoring { worth }
 import ./stance { Stance, cut }
 import ./standings { Meeting }
 import ./taps { Side, Tap, Taps, all_taps }

@@ -1,6 +1,7 @@
 import ./bout { Bout }
-import ./computer { plan, worth }
+import ./computer { plan }
 import ./helpers { bout_after, bout_skipping_endings }
+import ./scoring { worth }
 import ./stance { Stance, cut }
 import ./taps { Side, Taps, all_taps }
 
