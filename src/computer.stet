@@ -83,30 +83,6 @@ pub fn favored_tap(bout: Bout, side: Side, study: Study) -> Tap {
   taps[best]
 }
 
-// Whether `tap` is nearer to this side's own end than `other`, or is as near and softer.
-spec fn comes_before(tap: Tap, other: Tap, side: Side) -> Bool {
-  (side.facing * tap.spot.position, tap.strength.force)
-    < (side.facing * other.spot.position, other.strength.force)
-}
-
-// The tap with the highest total against every ticket in the opponent's hat. Among equals it takes
-// the nearest to its own end, and then the softest.
-pub fn suggested_tap(bout: Bout, side: Side, hat: [Tap]) -> Tap {
-  require not bout.is_over(), hat.size == ticket_count
-  claim never panics
-  claim every other: Tap {
-    exact_total(bout, side, other, hat) <= exact_total(bout, side, result, hat)
-  }
-
-  claim every other: Tap {
-    if comes_before(other, result, side) {
-      exact_total(bout, side, other, hat) < exact_total(bout, side, result, hat)
-    }
-  }
-
-  choices(side).max_by(own => total_payoff(bout, side, own, hat)) else panic("there are no taps")
-}
-
 // Returns the hat that the computer draws its tap from.
 pub fn plan(bout: Bout, side: Side, study: Study? = none) -> List<Tap> uses nothing {
   require not bout.is_over()
@@ -205,16 +181,4 @@ pub proof fn studied_plan_mirrors(
 
   table_mirrors(bout, side)
   favored_tap_mirrors(bout, side, study, swapped)
-}
-
-// So is the best tap against a hat, if the hat is mirrored too.
-pub proof fn suggested_tap_mirrors(bout: Bout, side: Side, hat: [Tap], swapped: [Tap]) {
-  require not bout.is_over(), hat.size == ticket_count, swapped.size == ticket_count
-  require every at in 0..ticket_count { swapped[at] == hat[at].mirrored() }
-  claim suggested_tap(bout.mirrored(), side.other(), swapped)
-    == suggested_tap(bout, side, hat).mirrored()
-
-  across = suggested_tap(bout.mirrored(), side.other(), swapped)
-  total_mirrors(bout, side, suggested_tap(bout, side, hat), hat, swapped)
-  total_mirrors(bout, side, across.mirrored(), hat, swapped)
 }

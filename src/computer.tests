@@ -1,6 +1,5 @@
 import ./helpers {
-  bout_after, bout_skipping_endings, calm_bout, expect_not_outclassed, gains, plain_suggested_tap,
-  tap_list,
+  bout_after, bout_skipping_endings, calm_bout, expect_not_outclassed, gains, tap_list,
 }
 import ./schedule
 import ./stance { Stance, cut }
@@ -133,23 +132,4 @@ test "the favored tap gets its tickets, and the rest keep their proportions and 
 
   swapped = Study { ..study, taps: studied.map(tap => tap.mirrored()) }
   expect plan(bout.mirrored(), :west, swapped) == hat.map(tap => tap.mirrored())
-}
-
-test "the suggested tap is the plain version's" (
-  west: Stance,
-  east: Stance,
-  script: List<Taps>,
-  side: Side,
-) {
-  bout = bout_skipping_endings(west, east, script)
-  hat = plan(bout, side.other())
-  expect suggested_tap(bout, side, hat) == plain_suggested_tap(bout, side, hat)
-}
-
-// In the last exchange, many taps win against a hat that holds just one.
-test "among equals, the suggested tap is the nearest to its own end, and then the softest" {
-  bout = calm_bout(exchanges: 14)
-  side = each(Side.all)
-  hat = List.filled(1000, each(all_taps))
-  expect suggested_tap(bout, side, hat) == plain_suggested_tap(bout, side, hat)
 }

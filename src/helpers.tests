@@ -67,7 +67,7 @@ pub fn expect_not_outclassed(bout: Bout, chosen: Tap) {
   }
 }
 
-// A plain version of computer.suggested_tap. It tries the taps outward from this side's own end,
+// A plain version of hints.suggested_tap. It tries the taps outward from this side's own end,
 // and keeps the first of the best.
 pub fn plain_suggested_tap(bout: Bout, side: Side, hat: [Tap]) -> Tap {
   order = match side {

@@ -1,7 +1,7 @@
 // Coaches the player. It works from the bout and the computer's hat, and is never given the tap
 // that the computer has drawn.
 import ./bout { Bout }
-import ./computer
+import ./scoring { choices, exact_total, total_mirrors, total_payoff }
 import ./strategy { ticket_count }
 import ./taps { Side, Tap, Taps }
 
@@ -14,6 +14,42 @@ pub type HintsUsed = Int where 0 <= it <= hints_per_bout
 pub data Hint { number: HintsUsed, suggestion: Tap, risk: Size }
 
 pub type Coaching = given(Hint) | none_left | would_give_away
+
+// Whether `tap` is nearer to this side's own end than `other`, or is as near and softer.
+spec fn comes_before(tap: Tap, other: Tap, side: Side) -> Bool {
+  (side.facing * tap.spot.position, tap.strength.force)
+    < (side.facing * other.spot.position, other.strength.force)
+}
+
+// The tap with the highest total against every ticket in the opponent's hat. Among equals it takes
+// the nearest to its own end, and then the softest.
+fn suggested_tap(bout: Bout, side: Side, hat: [Tap]) -> Tap {
+  require not bout.is_over(), hat.size == ticket_count
+  claim never panics
+  claim every other: Tap {
+    exact_total(bout, side, other, hat) <= exact_total(bout, side, result, hat)
+  }
+
+  claim every other: Tap {
+    if comes_before(other, result, side) {
+      exact_total(bout, side, other, hat) < exact_total(bout, side, result, hat)
+    }
+  }
+
+  choices(side).max_by(own => total_payoff(bout, side, own, hat)) else panic("there are no taps")
+}
+
+// On the other side of the box, the suggestion is the mirror image, if the hat is mirrored too.
+pub proof fn suggested_tap_mirrors(bout: Bout, side: Side, hat: [Tap], swapped: [Tap]) {
+  require not bout.is_over(), hat.size == ticket_count, swapped.size == ticket_count
+  require every at in 0..ticket_count { swapped[at] == hat[at].mirrored() }
+  claim suggested_tap(bout.mirrored(), side.other(), swapped)
+    == suggested_tap(bout, side, hat).mirrored()
+
+  across = suggested_tap(bout.mirrored(), side.other(), swapped)
+  total_mirrors(bout, side, suggested_tap(bout, side, hat), hat, swapped)
+  total_mirrors(bout, side, across.mirrored(), hat, swapped)
+}
 
 fn loses_at_once(bout: Bout, you: Side, yours: Tap, its: Tap) -> Bool {
   require not bout.is_over()
@@ -40,7 +76,7 @@ pub fn coach(bout: Bout, you: Side, hat: [Tap], used: HintsUsed) -> Coaching use
   }
 
   claim if result is :given(hint) {
-    hint.number == used + 1 and hint.suggestion == computer.suggested_tap(bout, you, hat)
+    hint.number == used + 1 and hint.suggestion == suggested_tap(bout, you, hat)
   }
 
   // The risk counts every ticket that beats the suggestion. If it's 0, no draw can make you lose.
@@ -59,7 +95,7 @@ pub fn coach(bout: Bout, you: Side, hat: [Tap], used: HintsUsed) -> Coaching use
   // If every ticket is on one tap, the likeliest tap is sure to be the one that was drawn.
   if hat.all(ticket => ticket == hat[0]) { return :would_give_away }
 
-  suggestion = computer.suggested_tap(bout, you, hat)
+  suggestion = suggested_tap(bout, you, hat)
   risk = hat.count(ticket => loses_at_once(bout, you, suggestion, ticket))
   :given(Hint { number: used + 1, suggestion, risk })
 }

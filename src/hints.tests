@@ -1,5 +1,7 @@
-import ./helpers { calm_bout, pair, tap }
-import ./stance { cut }
+import ./computer
+import ./helpers { bout_skipping_endings, calm_bout, pair, plain_suggested_tap, tap }
+import ./stance { Stance, cut }
+import ./taps { all_taps }
 
 fn opening() -> Bout { Bout(cut(5, 4, 3), cut(3, 6, 3)) }
 
@@ -30,4 +32,23 @@ test "a draw isn't a loss, whether both fall or the judges tie" {
     each((Bout(cut(4, 4, 4), cut(4, 4, 4)), pair("C3", "C3")), (last, pair("A1", "E1")))
   expect bout.after(taps).verdict() == :drawn
   expect not loses_at_once(bout, :west, taps.west, taps.east)
+}
+
+test "the suggested tap is the plain version's" (
+  west: Stance,
+  east: Stance,
+  script: List<Taps>,
+  side: Side,
+) {
+  bout = bout_skipping_endings(west, east, script)
+  hat = computer.plan(bout, side.other())
+  expect suggested_tap(bout, side, hat) == plain_suggested_tap(bout, side, hat)
+}
+
+// In the last exchange, many taps win against a hat that holds just one.
+test "among equals, the suggested tap is the nearest to its own end, and then the softest" {
+  bout = calm_bout(exchanges: 14)
+  side = each(Side.all)
+  hat = List.filled(1000, each(all_taps))
+  expect suggested_tap(bout, side, hat) == plain_suggested_tap(bout, side, hat)
 }
