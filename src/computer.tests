@@ -1,6 +1,4 @@
-import ./helpers {
-  bout_after, bout_skipping_endings, calm_bout, expect_not_outclassed, gains, tap_list,
-}
+import ./helpers { bout_after, bout_skipping_endings, expect_not_outclassed, gains }
 import ./schedule
 import ./stance { Stance, cut }
 import ./taps { Taps, all_taps }
@@ -72,39 +70,6 @@ test "the hat is mirrored on the other side" (west: Stance, east: Stance, script
 
 test "the opening tap is a real mix" {
   expect Set.of(plan(Bout(cut(4, 4, 4), cut(6, 3, 3)), :east)).size > 1
-}
-
-fn favored_by_the_crane(studied: Str) -> Text {
-  opening = Bout(cut(4, 4, 4), cut(5, 2, 5))
-  favored_tap(opening, :east, Study { taps: tap_list(studied), tickets: 100 }).label()
-}
-
-test favored_by_the_crane {
-  "A2 A2 A2 A2 A2" => "B3"
-  "A2 A2 A2 A2 C3" => "D3"
-  "C3 A2 A2 A2 A2" => "D3"
-}
-
-fn expect_best_and_allowed(bout: Bout, studied: [Tap]) {
-  favored = favored_tap(bout, :east, Study { taps: studied, tickets: 50 })
-  for other in all_taps { expect gains(bout, other, favored, studied).sum() <= 0 }
-  expect_not_outclassed(bout, favored)
-}
-
-test "the favored tap is best against those studied, and isn't outclassed" (
-  west: Stance,
-  east: Stance,
-  script: List<Taps>,
-  studied: [Tap; 5],
-) {
-  expect_best_and_allowed(bout_skipping_endings(west, east, script), studied)
-}
-
-// Every outcome is then a whole win, draw or loss, so many taps have the same total.
-test "in a last exchange that's full of ties, the favored tap is best and isn't outclassed" {
-  bout = calm_bout(exchanges: 14)
-  expect bout.exchanges == 14
-  expect_best_and_allowed(bout, List.filled(5, each(all_taps)))
 }
 
 test "the favored tap gets its tickets, and the rest keep their proportions and mirror" (

@@ -12,7 +12,7 @@ import ./rivals { Rival }
 import ./schedule { Pairing }
 import ./stance { Stance, cut }
 import ./standings { Meeting }
-import ./study { Study }
+import ./study { Study, favored_tap }
 import ./taps { Side, Tap, Taps }
 import ./transcripts { after_help, cut_prompt, gives_away, tap_prompt, transcript }
 
@@ -94,7 +94,7 @@ fn Session.fight(edit self, yours: Stance, rival: Rival, script: [Tap]) -> Verdi
     var lesson: rivals.Lesson? = none
     if @day is some(day) and @latest.size == 5 {
       study = Study { taps: @latest, tickets: [50, 100, 150, 200, 250, 300][day - 2] }
-      lesson = rivals.Lesson { study, favored: computer.favored_tap(bout, its_side, study) }
+      lesson = rivals.Lesson { study, favored: favored_tap(bout, its_side, study) }
     }
 
     hat = computer.plan(bout, its_side, lesson?.study)

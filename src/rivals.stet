@@ -4,7 +4,7 @@ import random { Rng }
 import ./bout { Bout }
 import ./computer
 import ./stance { Stance, cut }
-import ./study { Study }
+import ./study { Study, favored_tap }
 import ./taps { Side, Tap, Taps }
 
 pub table Rival | title: Str     | height: Int | feet: Int | arms: Int {
@@ -35,9 +35,7 @@ pub fn pick_tap(bout: Bout, side: Side, study: Study?, edit rng: Rng) -> Pick us
 
   // The lesson that's told is the one that filled the hat.
   claim result.lesson?.study == study
-  claim if result.lesson is some(told) {
-    told.favored == computer.favored_tap(bout, side, told.study)
-  }
+  claim if result.lesson is some(told) { told.favored == favored_tap(bout, side, told.study) }
 
   // One draw decides it, and that's among all of the tickets.
   claim Rng.below.calls.size == 1
@@ -46,10 +44,8 @@ pub fn pick_tap(bout: Bout, side: Side, study: Study?, edit rng: Rng) -> Pick us
     and result.tap == result.hat[drawn]
 
   hat = computer.plan(bout, side, study)
-  lesson = study.map(studied => Lesson {
-    study: studied,
-    favored: computer.favored_tap(bout, side, studied),
-  })
+  lesson =
+    study.map(studied => Lesson { study: studied, favored: favored_tap(bout, side, studied) })
 
   Pick { tap: hat[rng.below(hat.size)], hat, lesson }
 }
