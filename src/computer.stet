@@ -48,22 +48,31 @@ proof fn table_mirrors(bout: Bout, side: Side) {
   }
 }
 
-// Returns the hat that the computer draws its tap from.
-pub fn plan(bout: Bout, side: Side, study: Study? = none) -> List<Tap> uses nothing {
+// What the computer studied, and the tap that it put the study's tickets on.
+pub data Lesson { study: Study, favored: Tap }
+
+// The hat that the computer draws its tap from, and any lesson that went into it.
+pub data Plan { hat: List<Tap>, lesson: Lesson? = none }
+
+pub fn plan(bout: Bout, side: Side, study: Study? = none) -> Plan uses nothing {
   require not bout.is_over()
   claim never panics
   claim terminates
-  claim result.size == ticket_count
-  claim every tap in result {
+  claim result.hat.size == ticket_count
+  claim every tap in result.hat {
     every other: Tap { not is_outclassed(bout, side, tap, other) }
   }
 
   // The favored tap has the study's tickets, on top of its share of the rest.
   claim if study is some(studied) {
     every ticket in ticket_count - studied.tickets..ticket_count {
-      result[ticket] == favored_tap(bout, side, studied)
+      result.hat[ticket] == favored_tap(bout, side, studied)
     }
   }
+
+  // The lesson is the one that filled the hat.
+  claim result.lesson?.study == study
+  claim if result.lesson is some(told) { told.favored == favored_tap(bout, side, told.study) }
 
   taps = choices(side)
   rows = payoff_table(bout, side, taps)
@@ -74,15 +83,17 @@ pub fn plan(bout: Bout, side: Side, study: Study? = none) -> List<Tap> uses noth
     row_is_not_outclassed(rows, bout, side, taps, row)
   }
 
-  studied = study else return tickets.map(row => taps[row])
+  studied = study else return Plan { hat: tickets.map(row => taps[row]) }
+  favored = favored_tap(bout, side, studied)
   rest = strategy.rescaled(tickets, ticket_count - studied.tickets)
-  rest.map(row => taps[row]) + List.filled(studied.tickets, favored_tap(bout, side, studied))
+  hat = rest.map(row => taps[row]) + List.filled(studied.tickets, favored)
+  Plan { hat, lesson: Lesson { study: studied, favored } }
 }
 
 // On the other side of the box, the computer's hat is the mirror image, ticket for ticket.
 pub proof fn plan_mirrors(bout: Bout, side: Side, ticket: Int) {
   require not bout.is_over(), 0 <= ticket < ticket_count
-  claim plan(bout.mirrored(), side.other())[ticket] == plan(bout, side)[ticket].mirrored()
+  claim plan(bout.mirrored(), side.other()).hat[ticket] == plan(bout, side).hat[ticket].mirrored()
 
   table_mirrors(bout, side)
 }
@@ -96,8 +107,8 @@ pub proof fn studied_plan_mirrors(
   ticket: Int,
 ) {
   require not bout.is_over(), swapped.is_mirror_of(study), 0 <= ticket < ticket_count
-  claim plan(bout.mirrored(), side.other(), swapped)[ticket]
-    == plan(bout, side, study)[ticket].mirrored()
+  claim plan(bout.mirrored(), side.other(), swapped).hat[ticket]
+    == plan(bout, side, study).hat[ticket].mirrored()
 
   table_mirrors(bout, side)
   favored_tap_mirrors(bout, side, study, swapped)
@@ -110,7 +121,7 @@ spec fn is_sure_win(bout: Bout, side: Side, tap: Tap, winner: Side) -> Bool {
 // However ground and balance are scored, the computer never throws a bout away. If it has a tap
 // that's sure to win, it picks one. It picks a tap that's sure to lose only if they all are.
 pub proof fn never_throws_a_bout(bout: Bout, side: Side, study: Study?, picked: Tap, other: Tap) {
-  require not bout.is_over(), plan(bout, side, study).has(picked)
+  require not bout.is_over(), plan(bout, side, study).hat.has(picked)
   claim if is_sure_win(bout, side, other, side) { is_sure_win(bout, side, picked, side) }
   claim if is_sure_win(bout, side, picked, side.other()) {
     is_sure_win(bout, side, other, side.other())

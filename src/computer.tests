@@ -5,12 +5,12 @@ import ./taps { Taps, all_taps }
 
 test "no tap in the hat is outclassed" (west: Stance, east: Stance, script: List<Taps>) {
   bout = bout_skipping_endings(west, east, script)
-  for tap in Set.of(plan(bout, :east)) { expect_not_outclassed(bout, tap) }
+  for tap in Set.of(plan(bout, :east).hat) { expect_not_outclassed(bout, tap) }
 }
 
 // What the hat earns on average against the reply that's worst for it.
 fn guarantee(bout: Bout, side: Side) -> Int {
-  hat = plan(bout, side)
+  hat = plan(bout, side).hat
   counts = all_taps.map(tap => (tap, hat.count(ticket => ticket == tap)))
   totals =
     all_taps.map(reply => counts.sum(((tap, count)) => count * payoff(bout, side, tap, reply)))
@@ -65,11 +65,11 @@ test "where nobody can fall, knowing the odds gains less than a millimeter" {
 
 test "the hat is mirrored on the other side" (west: Stance, east: Stance, script: List<Taps>) {
   bout = bout_skipping_endings(west, east, script)
-  expect plan(bout.mirrored(), :west) == plan(bout, :east).map(tap => tap.mirrored())
+  expect plan(bout.mirrored(), :west).hat == plan(bout, :east).hat.map(tap => tap.mirrored())
 }
 
 test "the opening tap is a real mix" {
-  expect Set.of(plan(Bout(cut(4, 4, 4), cut(6, 3, 3)), :east)).size > 1
+  expect Set.of(plan(Bout(cut(4, 4, 4), cut(6, 3, 3)), :east).hat).size > 1
 }
 
 test "the favored tap gets its tickets, and the rest keep their proportions and mirror" (
@@ -81,8 +81,8 @@ test "the favored tap gets its tickets, and the rest keep their proportions and 
 ) {
   bout = bout_skipping_endings(west, east, script)
   study = Study { taps: studied, tickets: 50 * (day - 1) }
-  usual = plan(bout, :east)
-  hat = plan(bout, :east, study)
+  usual = plan(bout, :east).hat
+  hat = plan(bout, :east, study).hat
   favored = favored_tap(bout, :east, study)
   expect hat.size == 1000
 
@@ -96,5 +96,5 @@ test "the favored tap gets its tickets, and the rest keep their proportions and 
   expect excesses.all(one => one.abs() < 1000 and excesses.all(other => one - other <= 1000))
 
   swapped = Study { ..study, taps: studied.map(tap => tap.mirrored()) }
-  expect plan(bout.mirrored(), :west, swapped) == hat.map(tap => tap.mirrored())
+  expect plan(bout.mirrored(), :west, swapped).hat == hat.map(tap => tap.mirrored())
 }

@@ -6,7 +6,7 @@ import ./taps { all_taps }
 fn opening() -> Bout { Bout(cut(5, 4, 3), cut(3, 6, 3)) }
 
 test "hints are numbered from 1 to 3, and then there are none left" {
-  hat = computer.plan(opening(), :east)
+  hat = computer.plan(opening(), :east).hat
   expect [0, 1, 2, 3].map(used => coach(opening(), :west, hat, used)) == [
     Coaching.given(Hint { number: 1, suggestion: tap("D2"), risk: 0 }),
     :given(Hint { number: 2, suggestion: tap("D2"), risk: 0 }),
@@ -41,7 +41,7 @@ test "the suggested tap is the plain version's" (
   side: Side,
 ) {
   bout = bout_skipping_endings(west, east, script)
-  hat = computer.plan(bout, side.other())
+  hat = computer.plan(bout, side.other()).hat
   expect suggested_tap(bout, side, hat) == plain_suggested_tap(bout, side, hat)
 }
 

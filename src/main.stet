@@ -111,7 +111,7 @@ fn play_exchange(
   // A hint is for your side, and goes by the whole hat, whichever ticket was drawn from it.
   claim before ask_tap(_, side, hat, used) {
     side == you
-      and hat == computer.plan(bout, you.other(), study_of(old played, day))
+      and hat == computer.plan(bout, you.other(), study_of(old played, day)).hat
       and last pick_tap returned picked
       and hat == picked.hat
       and used == old hints_used

@@ -91,13 +91,13 @@ fn Session.fight(edit self, yours: Stance, rival: Rival, script: [Tap]) -> Verdi
   @show(bout)
   for exchange in 1..=15 {
     its_side: Side = if is_west { :east } else { :west }
-    var lesson: rivals.Lesson? = none
+    var lesson: computer.Lesson? = none
     if @day is some(day) and @latest.size == 5 {
       study = Study { taps: @latest, tickets: [50, 100, 150, 200, 250, 300][day - 2] }
-      lesson = rivals.Lesson { study, favored: favored_tap(bout, its_side, study) }
+      lesson = computer.Lesson { study, favored: favored_tap(bout, its_side, study) }
     }
 
-    hat = computer.plan(bout, its_side, lesson?.study)
+    hat = computer.plan(bout, its_side, lesson?.study).hat
     drawn = hat[@rng.below(1000)]
     own = script[(exchange - 1) % script.size]
     @lines.push(tap_prompt(exchange))

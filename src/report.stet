@@ -1,9 +1,10 @@
 // Puts a bout into words, for the player on the side `you`.
 import ./bout { Bout, Verdict }
+import ./computer { Lesson }
 import ./figure { Fall }
 import ./hints { Coaching, hints_per_bout }
 import ./ring { Ring }
-import ./rivals { Lesson, Pick }
+import ./rivals { Pick }
 import ./stance { Stance }
 import ./taps { Side, Tap }
 import ./units { degree, mm }

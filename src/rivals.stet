@@ -2,7 +2,7 @@
 // In a tournament it also plays its wrestlers against each other.
 import random { Rng }
 import ./bout { Bout }
-import ./computer
+import ./computer { Lesson, Plan }
 import ./stance { Stance, cut }
 import ./study { Study, favored_tap }
 import ./taps { Side, Tap, Taps }
@@ -24,14 +24,11 @@ pub fn Rival.stance(self) -> Stance {
 
 pub fn pick_rival(edit rng: Rng) -> Rival uses nothing { Rival.all[rng.below(Rival.all.size)] }
 
-// What the computer studied, and the tap that it put the study's tickets on.
-pub data Lesson { study: Study, favored: Tap }
-
 pub data Pick { tap: Tap, hat: List<Tap>, lesson: Lesson? = none }
 
 pub fn pick_tap(bout: Bout, side: Side, study: Study?, edit rng: Rng) -> Pick uses nothing {
   require not bout.is_over()
-  claim result.hat == computer.plan(bout, side, study) and result.hat.has(result.tap)
+  claim result.hat == computer.plan(bout, side, study).hat and result.hat.has(result.tap)
 
   // The lesson that's told is the one that filled the hat.
   claim result.lesson?.study == study
@@ -43,10 +40,7 @@ pub fn pick_tap(bout: Bout, side: Side, study: Study?, edit rng: Rng) -> Pick us
     and tickets == result.hat.size
     and result.tap == result.hat[drawn]
 
-  hat = computer.plan(bout, side, study)
-  lesson =
-    study.map(studied => Lesson { study: studied, favored: favored_tap(bout, side, studied) })
-
+  Plan { hat, lesson } = computer.plan(bout, side, study)
   Pick { tap: hat[rng.below(hat.size)], hat, lesson }
 }
 

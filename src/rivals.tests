@@ -13,7 +13,7 @@ test "taps are drawn about as often as their tickets say" {
   var rng = random.new(1), drawn = List<Tap>()
   for _ in 0..100 { drawn.push(pick_tap(bout, :east, none, edit rng).tap) }
 
-  hat = computer.plan(bout, :east)
+  hat = computer.plan(bout, :east).hat
   expect Set.of(drawn).size > 1
   for tap in all_taps {
     percent = hat.count(other => other == tap) / 10
@@ -41,8 +41,8 @@ test "two rivals fight to the end, each drawing from its usual hat" (west: Rival
   seed = 6 * Int(west) + Int(east)
   var model_rng = random.new(seed), bout = Bout(west.stance(), east.stance())
   while not bout.is_over() {
-    from_west = computer.plan(bout, :west)[model_rng.below(1000)]
-    from_east = computer.plan(bout, :east)[model_rng.below(1000)]
+    from_west = computer.plan(bout, :west).hat[model_rng.below(1000)]
+    from_east = computer.plan(bout, :east).hat[model_rng.below(1000)]
     bout = bout.after(Taps { west: from_west, east: from_east })
   }
 

@@ -109,7 +109,7 @@ test "the hat is within a ticket of the unrounded mix" (
   script: List<Taps>,
 ) {
   bout = bout_skipping_endings(west, east, script)
-  hat = plan(bout, :west)
+  hat = plan(bout, :west).hat
   for row, chance in exact_chances(table_for(bout, :west)) {
     expect (F64(hat.count(tap => tap == all_taps[row])) - 1000.0 * chance).abs() < 1.0
   }
