@@ -43,3 +43,13 @@ pub fn parse_tap(line: Str) -> Tap {
 
   fail Mistake { advice: "Type a spot from A to E and a strength from 1 to 3, such as B2." }
 }
+
+// What the player can do at the tap question.
+pub type Move = tap(Tap) | hint
+
+pub fn parse_move(line: Str) -> Move {
+  claim if succeeds and result is :tap(yours) { last parse_tap returned typed and yours == typed }
+  claim (succeeds and result is :hint) == (line == "hint")
+
+  if line == "hint" { :hint } else { :tap(parse_tap(line)) }
+}

@@ -8,7 +8,7 @@ import ./bulletin
 import ./computer
 import ./hints { HintsUsed }
 import ./picture
-import ./prompts { Quit, ask_entry, ask_stance, ask_tap, pause_before }
+import ./prompts { Quit, ask_entry, ask_stance, pause_before }
 import ./report
 import ./rivals { Rival, pick_rival, pick_tap }
 import ./schedule { Day, Pairing, last_day, pairings, player }
@@ -16,6 +16,7 @@ import ./stance { Stance }
 import ./standings { Meeting }
 import ./study { study_of }
 import ./taps { Side, Tap, Taps }
+import ./turn { take_turn }
 
 // A tapping duel between two paper wrestlers.
 data Options {
@@ -31,17 +32,18 @@ claim never uses pick_tap except [play_exchange, rivals.fight]
 claim never uses pick_rival except [play_next]
 claim never uses Rng.below except [pick_rival, pick_tap]
 claim never uses Rng.next except [pick_rival, pick_tap]
-claim never uses Stdin except [ask_entry, ask_stance, ask_tap, pause_before]
+claim never uses Stdin except [ask_entry, ask_stance, prompts.ask_move, pause_before]
 claim never uses ask_entry except [play_next]
 claim never uses ask_stance except [play_tournament]
 claim never uses pause_before except [play_tournament]
-claim never uses ask_tap except [play_exchange]
+claim never uses prompts.ask_move except [take_turn]
+claim never uses take_turn except [play_exchange]
 
 // Nor can it start a bout, give a hint, or award the title.
 claim never uses play_bout except [play_single_bout, play_meeting]
 claim never uses rivals.fight except [play_meeting]
-claim never uses hints.coach except [ask_tap]
-claim never uses report.hint except [ask_tap]
+claim never uses hints.coach except [take_turn]
+claim never uses report.hint except [take_turn]
 claim never uses bulletin.title except [play_tournament]
 
 fn print_lines(lines: [Text]) {
@@ -71,7 +73,7 @@ fn start_bout(you: Side, yours: Stance, rival: Rival) -> Bout {
 }
 
 // The taps that you've typed during the call that a claim is about, oldest first.
-spec fn typed_taps() -> [Tap] { ask_tap.calls.filter_map(call => call.result) }
+spec fn typed_taps() -> [Tap] { take_turn.calls.filter_map(call => call.result) }
 
 // `played` is your taps so far, which the computer studies if this is a day of a tournament.
 fn play_exchange(
@@ -85,11 +87,11 @@ fn play_exchange(
   require not bout.is_over()
 
   // The computer picks for its own side before any input is read, and that's the tap it plays.
-  claim never uses Stdin except [ask_tap]
-  claim before pick_tap(seen, side) { ask_tap never called and seen == bout and side != you }
+  claim never uses Stdin except [take_turn]
+  claim before pick_tap(seen, side) { take_turn never called and seen == bout and side != you }
   claim if succeeds {
     last pick_tap returned picked
-      and last ask_tap returned typed
+      and last take_turn returned typed
       and result == bout.after(Taps.of(you, typed, picked.tap))
   }
 
@@ -100,16 +102,16 @@ fn play_exchange(
   claim if succeeds { played == old played + typed_taps() }
 
   // Neither of you gets a second choice, so you can't change your tap once you've seen its.
-  claim pick_tap.calls.size <= 1 and ask_tap.calls.size <= 1
+  claim pick_tap.calls.size <= 1 and take_turn.calls.size <= 1
 
   // Nothing is printed until you've tapped but the question, which is never given the pick.
   claim never uses Log
-  claim never uses Stdout except [ask_tap, print_lines]
-  claim before ask_tap(shown) { shown == bout }
-  claim before print_lines(_) { ask_tap returned _ }
+  claim never uses Stdout except [take_turn, print_lines]
+  claim before take_turn(shown) { shown == bout }
+  claim before print_lines(_) { take_turn returned _ }
 
   // A hint is for your side, and goes by the whole hat, whichever ticket was drawn from it.
-  claim before ask_tap(_, side, hat, used) {
+  claim before take_turn(_, side, hat, used) {
     side == you
       and hat == computer.plan(bout, you.other(), study_of(old played, day)).hat
       and last pick_tap returned picked
@@ -122,14 +124,14 @@ fn play_exchange(
   // Then you're shown the two taps that are played, and the hat that the computer's came from.
   claim before print_lines(lines) {
     last pick_tap returned picked
-      and last ask_tap returned typed
+      and last take_turn returned typed
       and lines == report.showdown(typed, picked)
   }
 
   claim if succeeds { print_lines.calls.size == 1 }
 
   pick = pick_tap(bout, you.other(), study_of(played, day), edit rng)
-  yours = ask_tap(bout, you, pick.hat, edit hints_used)
+  yours = take_turn(bout, you, pick.hat, edit hints_used)
   played.push(yours)
   print_lines(report.showdown(yours, pick))
   bout.after(Taps.of(you, yours, pick.tap))

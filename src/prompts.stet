@@ -1,14 +1,11 @@
 // Asks the player questions. No other module reads standard input.
 import io
 import system
-import ./answers { Entry }
-import ./bout { Bout, max_exchanges }
-import ./hints { HintsUsed, coach, hints_per_bout }
-import ./report
+import ./answers { Entry, Mistake, Move }
+import ./bout { max_exchanges }
+import ./hints { hints_per_bout }
 import ./schedule { Day }
 import ./stance { Stance, allowance }
-import ./strategy { ticket_count }
-import ./taps { Side, Tap }
 
 // The player typed "quit", or the input ended.
 pub data Quit {}
@@ -51,67 +48,36 @@ fn ask(question: Str) -> Text {
   }
 }
 
+// Asks until `parse` accepts an answer, and prints the advice for each one that it doesn't.
+fn ask_until_understood<T: Owned>(question: Str, parse: fn(Str) -> T fails Mistake) -> T {
+  loop {
+    answer = ask(question)
+    return parse(answer) catch mistake {
+      Console.print(mistake.advice)
+      continue
+    }
+  }
+}
+
 const cut_question = "Cut a wrestler from {allowance} squares of paper. Height, feet and arms?"
 
 pub fn ask_entry() -> Entry {
   claim if succeeds { last answers.parse_entry returned typed and result == typed }
 
-  loop {
-    answer = ask(cut_question)
-    return answers.parse_entry(answer) catch mistake {
-      Console.print(mistake.advice)
-      continue
-    }
-  }
+  ask_until_understood(cut_question, answers.parse_entry)
 }
 
 pub fn ask_stance() -> Stance {
   claim if succeeds { last answers.parse_stance returned typed and result == typed }
 
-  loop {
-    answer = ask(cut_question)
-    return answers.parse_stance(answer) catch mistake {
-      Console.print(mistake.advice)
-      continue
-    }
-  }
+  ask_until_understood(cut_question, answers.parse_stance)
 }
 
-// `hat` is all of the computer's tickets, for a hint. It doesn't tell which of them was drawn.
-pub fn ask_tap(bout: Bout, you: Side, hat: [Tap], edit hints_used: HintsUsed) -> Tap {
-  require not bout.is_over(), hat.size == ticket_count
-  claim if succeeds { last answers.parse_tap returned typed and result == typed }
+pub fn ask_move(exchange: Int) -> Move {
+  claim if succeeds { last answers.parse_move returned typed and result == typed }
 
-  // However often you ask, it's the same request, and what you're told is the coach's answer.
-  claim before coach(seen, side, tickets, used) {
-    seen == bout and side == you and tickets == hat and used == old hints_used
-  }
-
-  claim before report.hint(told, tickets) {
-    last coach returned coaching and told == coaching and tickets == hat
-  }
-
-  claim after report.hint returned line { Console.print(line) called }
-
-  // An exchange uses one hint if any was given, and otherwise none.
-  claim hints_used == old hints_used + if coach returned :given(_) { 1 } else { 0 }
-
-  used_earlier = hints_used
-  loop {
-    answer =
-      ask("Exchange {bout.exchanges + 1} of {max_exchanges}. The computer has chosen. Your tap?")
-    if answer == "hint" {
-      coaching = coach(bout, you, hat, used_earlier)
-      if coaching is :given(hint) { hints_used = hint.number }
-      Console.print(report.hint(coaching, hat))
-      continue
-    }
-
-    return answers.parse_tap(answer) catch mistake {
-      Console.print(mistake.advice)
-      continue
-    }
-  }
+  question = "Exchange {exchange} of {max_exchanges}. The computer has chosen. Your tap?"
+  ask_until_understood(question, answers.parse_move)
 }
 
 pub fn pause_before(day: Day) { _ = ask("Ready for day {day}?") }
