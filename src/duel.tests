@@ -2,7 +2,6 @@
 import server/scenarios { start_command, wait }
 import ./helpers { joins_the_wrestlers, reflected }
 import ./main { with_game }
-import ./taps { Tap }
 import ./transcripts { lines_with, time_is_up, transcript }
 
 test "you fight with the wrestler that you cut, from either side" with scenarios {

@@ -18,16 +18,19 @@ pub spec fn Study.is_mirror_of(self, other: Study) -> Bool {
   @tickets == other.tickets and every at in 0..remembered { @taps[at] == other.taps[at].mirrored() }
 }
 
-// `played` is all of the player's taps so far. A single bout has no day, and is never studied.
-pub fn study_of(played: [Tap], day: Day?) -> Study? {
-  claim (result is none) == (day is none or played.size < 5)
-  claim if result is some(study) and day is some(number) {
-    study.taps == played[played.size - 5..] and study.tickets == 50 * (number - 1)
+// What the rivals know in a tournament: the day, and all of the player's taps so far.
+pub data Memory { day: Day, played: List<Tap> }
+
+// A single bout has no memory, and is never studied.
+pub fn study_of(memory: Memory?) -> Study? {
+  claim (result is none) == (memory is none or (memory is some(kept) and kept.played.size < 5))
+  claim if result is some(study) and memory is some(kept) {
+    study.taps == kept.played[kept.played.size - 5..] and study.tickets == 50 * (kept.day - 1)
   }
 
-  today = try day
+  Memory { day, played } = try memory
   if played.size < remembered { return none }
-  Study { taps: played.last_items(remembered), tickets: tickets_per_day * (today - 1) }
+  Study { taps: played.last_items(remembered), tickets: tickets_per_day * (day - 1) }
 }
 
 // For each choice, its total against the taps that were studied, and then against every tap.

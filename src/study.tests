@@ -2,13 +2,13 @@ import ./helpers { bout_skipping_endings, calm_bout, expect_not_outclassed, gain
 import ./stance { Stance, cut }
 import ./taps { Taps, all_taps }
 
-expect study_of(tap_list("A1 A2 A3 B1"), day: 2) is none
-expect study_of(tap_list("A1 A2 A3 B1 B2 B3"), day: none) is none
+expect study_of(Memory { day: 2, played: tap_list("A1 A2 A3 B1") }) is none
+expect study_of(none) is none
 
-expect study_of(tap_list("A1 A2 A3 B1 B2"), day: 2)
+expect study_of(Memory { day: 2, played: tap_list("A1 A2 A3 B1 B2") })
   == Study { taps: tap_list("A1 A2 A3 B1 B2"), tickets: 50 }
 
-expect study_of(tap_list("A1 A2 A3 B1 B2 B3 A1"), day: 7)
+expect study_of(Memory { day: 7, played: tap_list("A1 A2 A3 B1 B2 B3 A1") })
   == Study { taps: tap_list("A3 B1 B2 B3 A1"), tickets: 300 }
 
 fn favored_by_the_crane(studied: Str) -> Text {
