@@ -6,17 +6,14 @@ import random { Rng }
 import ./bout { Verdict }
 import ./bulletin
 import ./computer
-import ./duel { Duel, typed_taps }
+import ./duel { Duel }
 import ./hints
 import ./prompts { Quit, ask_entry, ask_stance, pause_before }
 import ./report
 import ./rivals { Rival, pick_rival, pick_tap }
-import ./schedule { Day, Pairing, last_day, pairings, player }
-import ./screen { print_lines }
 import ./stance { Stance }
-import ./standings { Meeting }
-import ./study { Memory }
 import ./taps { Side }
+import ./tournament { play_tournament }
 import ./turn { take_turn }
 
 // A tapping duel between two paper wrestlers.
@@ -41,150 +38,11 @@ claim never uses prompts.ask_move except [take_turn]
 claim never uses take_turn except [Duel.play_exchange]
 
 // Nor can it start a bout, give a hint, or award the title.
-claim never uses Duel.play except [play_single_bout, play_meeting]
-claim never uses rivals.fight except [play_meeting]
+claim never uses Duel.play except [play_single_bout, tournament.Tournament.play_meeting]
+claim never uses rivals.fight except [tournament.Tournament.play_meeting]
 claim never uses hints.coach except [take_turn]
 claim never uses report.hint except [take_turn]
 claim never uses bulletin.title except [play_tournament]
-
-fn play_meeting(
-  pairing: Pairing,
-  you: Side,
-  yours: Stance,
-  edit memory: Memory,
-  edit rng: Rng,
-) -> Meeting {
-  // One bout is fought, between these two, and its verdict is the result.
-  claim before Duel.play(duel) {
-    pairing.lower == player and duel == Duel(you, yours, schedule.rival(pairing.higher), old memory)
-  }
-
-  claim before rivals.fight(west, east) {
-    west == schedule.rival(pairing.lower) and east == schedule.rival(pairing.higher)
-  }
-
-  claim Duel.play.calls.size + rivals.fight.calls.size <= 1
-  claim if succeeds {
-    (last Duel.play returned yours_ended and result == Meeting(pairing, yours_ended, you))
-      or (last rivals.fight returned ended
-        and ended.verdict() is some(theirs_ended)
-        and result == Meeting(pairing, theirs_ended, :west))
-  }
-
-  claim if succeeds { result.pairing == pairing }
-  claim if succeeds {
-    memory.day == old memory.day and memory.played == old memory.played + typed_taps()
-  }
-
-  opponent = schedule.rival(pairing.higher)
-  if pairing.lower == player {
-    var duel = Duel(you, yours, opponent, memory)
-    verdict = duel.play(edit rng)
-    memory = duel.memory else panic("the bout lost the tournament's memory")
-    return Meeting(pairing, verdict, side_of_lower: you)
-  }
-
-  // Your side has no bearing on the rivals' sides, so swapping it can't change their results.
-  bout = rivals.fight(schedule.rival(pairing.lower), opponent, edit rng)
-  verdict = bout.verdict() else panic("the bout isn't over")
-  meeting = Meeting(pairing, verdict, side_of_lower: :west)
-  Console.print(bulletin.news(meeting, bout))
-  meeting
-}
-
-// The results of the bouts that have been fought during the call that a claim is about.
-spec fn fought() -> [Meeting] { play_meeting.calls.filter_map(call => call.result) }
-
-spec fn times_met(meetings: [Meeting], pairing: Pairing) -> Int {
-  meetings.count(meeting => meeting.pairing == pairing)
-}
-
-fn play_day(
-  you: Side,
-  yours: Stance,
-  day: Day,
-  edit memory: Memory,
-  edit meetings: List<Meeting>,
-  edit rng: Rng,
-) {
-  claim before play_meeting(_, side, cut, known) {
-    (side, cut, known.day) == (you, yours, day) and known.played == old memory.played + typed_taps()
-  }
-
-  claim if succeeds { memory.played == old memory.played + typed_taps() }
-
-  // Each of the day's bouts is fought once, and the table counts just the bouts fought.
-  claim before bulletin.league_table(counted) { counted == old meetings + fought() }
-  claim if succeeds {
-    meetings == old meetings + fought() and last bulletin.league_table(meetings) returned _
-  }
-
-  claim if succeeds {
-    every pairing: Pairing {
-      times_met(meetings, pairing)
-        == times_met(old meetings, pairing) + if pairing.is_on(day) { 1 } else { 0 }
-    }
-  }
-
-  print_lines(["", bulletin.heading(day)])
-  memory.day = day
-  bouts = pairings(day)
-  for at, pairing in bouts {
-    invariant memory.played == old memory.played + typed_taps()
-      and meetings == old meetings + fought()
-    invariant every one: Pairing {
-      times_met(meetings, one)
-        == times_met(old meetings, one) + bouts[..at].count(each => each == one)
-    }
-
-    meetings.push(play_meeting(pairing, you, yours, edit memory, edit rng))
-  }
-
-  print_lines([""] + bulletin.league_table(meetings) + [""])
-}
-
-fn play_tournament(you: Side, edit rng: Rng) {
-  // You cut once. Each day starts from just the taps and the bouts of this tournament.
-  claim ask_stance.calls.size <= 1
-  claim before play_day(side, cut, day, known, counted) {
-    last ask_stance returned typed
-      and (side, cut, day) == (you, typed, play_day.calls.size + 1)
-      and known.played == typed_taps()
-      and counted == fought()
-  }
-
-  // Nobody is crowned until every two wrestlers have met exactly once.
-  claim before bulletin.title(crowned) {
-    last standings.champions(counted) returned best
-      and crowned == best
-      and counted == fought()
-      and every pairing: Pairing { times_met(counted, pairing) == 1 }
-  }
-
-  claim if succeeds {
-    last bulletin.title returned title and last Console.print(line) returned _ and line == title
-  }
-
-  Console.print("A tournament begins. You'll keep one wrestler for all {last_day} days.")
-  yours = ask_stance()
-  var memory = Memory { day: 1, played: [] }, meetings = List<Meeting>()
-
-  // With `..=`, the invariants wouldn't be known to hold after the last day.
-  for day in 1..last_day + 1 {
-    invariant memory.played == typed_taps()
-      and meetings == fought()
-      and play_day.calls.size == day - 1
-    invariant every pairing: Pairing {
-      times_met(meetings, pairing)
-        == if any earlier in 1..day { pairing.is_on(earlier) } { 1 } else { 0 }
-    }
-
-    if day > 1 { pause_before(day) }
-    play_day(you, yours, day, edit memory, edit meetings, edit rng)
-  }
-
-  Console.print(bulletin.title(standings.champions(meetings)))
-}
 
 fn play_single_bout(you: Side, yours: Stance, rival: Rival, edit rng: Rng) -> Verdict {
   claim before Duel.play(duel) {

@@ -6,7 +6,7 @@ import ./main { with_game }
 import ./model { Session }
 import ./rivals { Rival }
 import ./stance { cut }
-import ./taps { Side, all_taps }
+import ./taps { all_taps }
 import ./transcripts {
   after_help, cut_prompt, day_of, lines_with, mirrored_line, transcript, whole_tournament,
 }
