@@ -52,8 +52,8 @@ fn play_single_bout(you: Side, yours: Stance, rival: Rival, edit rng: Rng) -> Ve
   Duel(you, yours, rival).play(edit rng)
 }
 
-// Plays a single bout and returns its verdict, or plays a tournament and returns none.
-fn play_next(you: Side, edit rng: Rng) -> Verdict? {
+// Plays what you ask for at the cut question. `verdicts` are those of the single bouts so far.
+fn play_next(you: Side, edit verdicts: List<Verdict>, edit rng: Rng) {
   // Neither of you gets a second choice.
   claim before pick_rival(_) { ask_entry never called }
   claim pick_rival.calls.size <= 1 and ask_entry.calls.size <= 1
@@ -68,11 +68,11 @@ fn play_next(you: Side, edit rng: Rng) -> Verdict? {
   // The rival is drawn before you answer, so he goes unused if you ask for a tournament.
   rival = pick_rival(edit rng)
   match ask_entry() {
-    :single_bout(yours) => play_single_bout(you, yours, rival, edit rng)
-    :tournament => {
-      play_tournament(you, edit rng)
-      none
+    :single_bout(yours) => {
+      verdicts.push(play_single_bout(you, yours, rival, edit rng))
+      Console.print(report.score(verdicts, you))
     }
+    :tournament => play_tournament(you, edit rng)
   }
 }
 
@@ -91,10 +91,7 @@ fn play(you: Side, edit rng: Rng) {
   var verdicts = List<Verdict>()
   loop {
     Console.print("")
-    if play_next(you, edit rng) is some(verdict) {
-      verdicts.push(verdict)
-      Console.print(report.score(verdicts, you))
-    }
+    play_next(you, edit verdicts, edit rng)
   }
 }
 
