@@ -27,9 +27,9 @@ proof fn row_is_not_outclassed(rows: [List<Int>], bout: Bout, side: Side, taps: 
   require is_table_of(rows, bout, side, taps), strategy.is_undominated(rows, row)
   claim every other: Tap { not is_outclassed(bout, side, taps[row], other) }
 
-  // The table has a row and a column for every tap, so a tap that outclassed this row's would
-  // dominate it.
+  // The table has a row and a column for every tap.
   prove every other in 0..taps.size { not is_outclassed(bout, side, taps[row], taps[other]) } by {
+    // So a tap that outclassed this row's would have a row that dominates it.
     prove not strategy.dominates(rows[other], rows[row])
   }
 }
