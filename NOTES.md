@@ -43,8 +43,11 @@ These hold in single bouts and in tournaments alike.
 - The judges' line says who is ahead (you, the computer or neither), and a winner's margin. That's
   the difference between the two advances, in millimeters, with three decimals and no sign.
 - A bout that ends with somebody down has no judges' line, even in the 15th exchange.
-- In a single bout, the computer enters one of six wrestlers, drawn by chance before it sees your
+- In a single bout, the computer enters one of six wrestlers, drawn by chance before it sees my
   cut.
+- The computer's scoring puts a win above all else and a loss below, and what one side gains the
+  other loses. While the bout goes on, and all else being equal, more ground scores higher and more
+  lean never does.
 - Apart from the judges' margin, lengths and angles are printed rounded up to a tenth, so what's
   past a limit looks past it.
 - A mistyped line is asked for again, and costs no turn. The end of the input is the same as `quit`,
