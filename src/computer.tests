@@ -1,4 +1,4 @@
-import ./helpers { bout_after, bout_skipping_endings, expect_not_outclassed, gains }
+import ./helpers { bout_after, bout_skipping_endings, expect_not_outclassed }
 import ./schedule
 import ./stance { Stance, cut }
 import ./taps { Taps, all_taps }

@@ -11,7 +11,7 @@ const tickets_per_day = 50
 
 type Stake = Int where 0 <= it <= 300
 
-// The player's latest taps, oldest first, and the tickets that go on the tap that it favors.
+// The player's latest taps, oldest first, and the tickets that go on the rival's favored tap.
 pub data Study { taps: List<Tap>, tickets: Stake } where taps.size == remembered
 
 pub spec fn Study.is_mirror_of(self, other: Study) -> Bool {

@@ -1,6 +1,6 @@
 // Asking for hints, in whole games.
 import server/scenarios
-import ./helpers { tap, tap_list }
+import ./helpers { tap_list }
 import ./main { with_game }
 import ./model { Session }
 import ./stance { Stance, cut }
